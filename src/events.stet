@@ -1,0 +1,74 @@
+// What a sentence can say happened: what has to be true before it, and what is true after it.
+import ./places { Place, Route }
+import ./world { World }
+
+// The lasting changes, which no later sentence undoes.
+pub type Milestone = walk(Place, Place) | take_crown | be_crowned
+
+pub fn Milestone.can_happen(self, world: World) -> Bool {
+  match self {
+    :walk(from, _) => world.place == from
+    :take_crown => world.place == world.keeper.lair and world.crown == :stolen
+    :be_crowned => world.place == :throne_room and world.crown == :carried
+  }
+}
+
+pub fn Milestone.after(self, world: World) -> World {
+  match self {
+    :walk(_, to) => World { ..world, place: to }
+    :take_crown => World { ..world, crown: :carried }
+    :be_crowned => World { ..world, crown: :worn }
+  }
+}
+
+// A single thing that she does.
+pub type Step = reach(Milestone) | pause
+
+pub fn Step.can_happen(self, world: World) -> Bool {
+  match self {
+    :reach(milestone) => milestone.can_happen(world)
+    :pause => true
+  }
+}
+
+pub fn Step.after(self, world: World) -> World {
+  match self {
+    :reach(milestone) => milestone.after(world)
+    :pause => world
+  }
+}
+
+// From the largest to the smallest.
+pub type Event =
+  | get_crown(Route)
+  | seek_crown(Route)
+  | win_crown(Route)
+  | bring_crown_home(Route)
+  | step(Step)
+
+// The three acts meet at these two points.
+fn outside_lair(world: World) -> World {
+  World { ..World.beginning(world.keeper), place: world.keeper.threshold }
+}
+
+fn clear_of_lair(world: World, route: Route) -> World {
+  World { ..World.beginning(world.keeper), place: route.homeward.place, crown: :carried }
+}
+
+pub fn Event.can_happen(self, world: World) -> Bool {
+  match self {
+    :get_crown(_) | :seek_crown(_) => world == World.beginning(world.keeper)
+    :win_crown(_) => world == outside_lair(world)
+    :bring_crown_home(route) => world == clear_of_lair(world, route)
+    :step(step) => step.can_happen(world)
+  }
+}
+
+pub fn Event.after(self, world: World) -> World {
+  match self {
+    :get_crown(_) | :bring_crown_home(_) => World.ending(world.keeper)
+    :seek_crown(_) => outside_lair(world)
+    :win_crown(route) => clear_of_lair(world, route)
+    :step(step) => step.after(world)
+  }
+}

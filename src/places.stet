@@ -1,0 +1,36 @@
+// The map of the tale, and those who might have stolen the crown.
+
+pub table Place | title: Str                       | preposition: Str {
+  mill          | "the mill"                       | "at"
+  wood          | "the Thornwood"                  | "in"
+  river         | "the Grey River"                 | "at"
+  marsh         | "the Whispering Marsh"           | "in"
+  pass          | "the High Pass"                  | "in"
+  moor          | "Gallows Moor"                   | "on"
+  giants_door   | "the giant's door"               | "at"
+  giants_hall   | "the giant's hall"               | "in"
+  cave_mouth    | "the mouth of the dragon's cave" | "at"
+  dragons_den   | "the dragon's den"               | "in"
+  tower_foot    | "the foot of the wizard's tower" | "at"
+  wizards_study | "the wizard's study"             | "in"
+  city_gate     | "the city gate"                  | "at"
+  throne_room   | "the throne room"                | "in"
+}
+
+pub table Keeper | title: Str   | threshold: Place | lair: Place {
+  giant          | "the giant"  | :giants_door     | :giants_hall
+  dragon         | "the dragon" | :cave_mouth      | :dragons_den
+  wizard         | "the wizard" | :tower_foot      | :wizards_study
+}
+
+// The wild country that a road may cross.
+pub table Land | place: Place {
+  wood         | :wood
+  river        | :river
+  marsh        | :marsh
+  pass         | :pass
+  moor         | :moor
+}
+
+// She crosses two lands on the way to the lair, and a third on the way to the city.
+pub data Route { first: Land, second: Land, homeward: Land }
