@@ -1,0 +1,67 @@
+// An event in its place in the tale. All of a sentence follows from the seed and its address, and
+// nothing from what else the reader has opened.
+import random
+import ./address { Address, Part }
+import ./events { Event }
+import ./places { Keeper, Land, Route }
+import ./unfold { unfold }
+import ./world { World }
+
+pub type Sentence {
+  pub readonly address: Address,
+  pub readonly event: Event,
+  pub readonly before: World,
+}
+  claim @event.can_happen(@before)
+
+pub fn Sentence.after(self) -> World { @event.after(@before) }
+
+// The whole story, in one sentence.
+pub fn whole_tale(seed: Int) -> Sentence {
+  claim result.before == World.beginning(result.before.keeper)
+  claim result.after() == World.ending(result.before.keeper)
+
+  var rng = random.new(seed), lands = copy Land.all
+  keeper = Keeper.all[rng.below(Keeper.all.size)]
+  rng.shuffle(edit lands)
+  route = Route { first: lands[0], second: lands[1], homeward: lands[2] }
+  Sentence { address: [], event: :get_crown(route), before: World.beginning(keeper) }
+}
+
+pub fn Sentence.parts(self) -> (Sentence, Sentence, Sentence) {
+  claim result.0.before == @before
+  claim result.1.before == result.0.after()
+  claim result.2.before == result.1.after()
+  claim result.2.after() == @after()
+
+  events = unfold(@event, @before)
+  first = @child(:first, events.0, @before)
+  second = @child(:second, events.1, first.after())
+  third = @child(:third, events.2, second.after())
+  (first, second, third)
+}
+
+fn Sentence.child(self, part: Part, event: Event, before: World) -> Sentence {
+  proved require event.can_happen(before)
+
+  Sentence { address: @address + [part], event, before }
+}
+
+pub fn Sentence.part(self, part: Part) -> Sentence {
+  (first, second, third) = @parts()
+  match part {
+    :first => first
+    :second => second
+    :third => third
+  }
+}
+
+// The sentence at an address that is counted from this one.
+pub fn Sentence.descendant(self, address: [Part]) -> Sentence {
+  [part, ..] = address else return self
+  @part(part).descendant(address[1..])
+}
+
+test "a sentence knows its address" (seed: Int, address: Address) {
+  expect whole_tale(seed).descendant(address).address == address
+}
