@@ -1,0 +1,51 @@
+// What a reader can type.
+import ./address { Address, Part }
+
+pub type Command = open(Address) | fold(Address) | list | print | help | quit | nothing
+
+pub type Mistake = unknown_command | bad_address
+
+pub const help = """
+  2.1        ask how: open sentence 2.1 into three (so do 21 and "open 2.1")
+  .3         open the third part of the passage that you opened last
+  fold 2.1   fold a passage back into its sentence
+  list       show the tale as it stands, with each sentence's number
+  print      print the tale as it stands, as prose
+  help       show this list
+  quit       leave
+  Sentence 0 is the whole tale. With no number, fold means the last passage.
+  """
+
+// `last` is the passage that the reader opened last.
+pub fn parse(line: Str, last: [Part]) -> Command {
+  lowered = line.lower_ascii()
+  match lowered.words().list() {
+    [] => :nothing
+    ["open" | "how", word] => :open(parse_address(word, last))
+    ["open" | "how"] => fail Mistake.bad_address
+    ["fold", word] => :fold(parse_address(word, last))
+    ["fold"] => :fold(copy last)
+    ["list"] => :list
+    ["print"] => :print
+    ["help" | "?"] => :help
+    ["quit" | "q"] => :quit
+    [word] if word[0] is '0'..='9' | '.' => :open(parse_address(word, last))
+    else => fail Mistake.unknown_command
+  }
+}
+
+fn parse_address(word: Str, last: [Part]) -> Address {
+  if word.strip_prefix(".") is some(rest) and address.parse(rest) is some(inner) {
+    return last + inner
+  }
+
+  address.parse(word) else fail Mistake.bad_address
+}
+
+expect parse(each("2.1", "21", " OPEN  2.1 ", "how 21", ".1"), [:second])
+  == :open([:second, :first])
+
+expect parse("fold", [:second]) == :fold([:second])
+expect parse("fold 0", [:second]) == :fold([])
+expect parse(each("4", "open", "fold x", ".", "..1", "1.é"), []) fails :bad_address
+expect parse(each("dance", "1 2", "print 1", "é"), []) fails :unknown_command

@@ -1,0 +1,63 @@
+// Lays sentences out as lines for the terminal.
+import unicode/wrapping
+import ./address { Part }
+import ./sentence { Sentence }
+import ./words/telling { tell }
+
+const width = 78
+const shortest_paragraph = 3
+const longest_paragraph = 9
+
+// However long its label is, a sentence gets this much room.
+const narrowest_column = 40
+
+fn wrap(text: Str, columns: Int) -> List<Text> {
+  wrapping.at_spaces(text, F64(columns), word => F64(word.size))
+}
+
+// The text, in a column to the right of its label.
+pub fn labeled(label: Str, text: Str) -> List<Text> {
+  var lines = wrap(text, max(width - label.size, narrowest_column))
+  for at, edit line in lines {
+    line.insert(0, if at == 0 { label } else { " ".repeat(label.size) })
+  }
+
+  lines
+}
+
+pub fn numbered(sentence: Sentence, indent: Str = "") -> List<Text> {
+  labeled("{indent}{address.format(sentence.address)}  ", tell(sentence))
+}
+
+// The sentences as running prose, with a blank line between paragraphs.
+pub fn prose(sentences: [Sentence]) -> List<Text> {
+  var lines = List<Text>(), start = 0
+  while start < sentences.size {
+    end = start + paragraph_size(sentences[start..])
+    if start > 0 { lines.push("") }
+    lines.append(wrap(sentences[start..end].map(tell).join(" "), width))
+    start = end
+  }
+
+  lines
+}
+
+// A paragraph ends where the largest passage within reach begins.
+fn paragraph_size(sentences: [Sentence]) -> Int {
+  if sentences.size <= longest_paragraph { return sentences.size }
+
+  var best = shortest_paragraph
+  for size in shortest_paragraph..=longest_paragraph {
+    if seam_depth(sentences[size].address) <= seam_depth(sentences[best].address) { best = size }
+  }
+
+  best
+}
+
+// The depth of the largest passage that begins with this sentence.
+fn seam_depth(address: [Part]) -> Int {
+  last_turn = address.find_last_where(part => part != :first) else return 0
+  last_turn + 1
+}
+
+expect labeled("1  ", "word ".repeat(16)) == ["1  {"word ".repeat(15).trim()}", "   word"]

@@ -1,0 +1,55 @@
+// A conversation with a reader: one line in, some lines out.
+import ./address { Address, Part }
+import ./commands { Mistake }
+import ./page
+import ./tale { Tale }
+
+pub type Session { tale: Tale, last_opened: Address }
+
+pub fn Session.new(seed: Int) -> Session { Session { tale: Tale.new(seed), last_opened: [] } }
+
+pub fn Session.greeting(self) -> List<Text> {
+  @list() + ["", "Type a sentence's number to ask how it happened, or \"help\" for more."]
+}
+
+// Returns none if the reader wants to leave.
+pub fn Session.reply(edit self, line: Str) -> List<Text>? {
+  command = commands.parse(line, @last_opened) catch mistake { return [explain(mistake)] }
+  match command {
+    :open(address) => @open(address)
+    :fold(address) => @fold(address)
+    :list => @list()
+    :print => page.prose(@tale.sentences())
+    :help => commands.help.lines().map(row => "{row}")
+    :nothing => List<Text>()
+    :quit => none
+  }
+}
+
+table explain(mistake: Mistake) -> Str {
+  :unknown_command => "That isn't a command. Type \"help\" for the list."
+  :bad_address     => "A sentence's number is 0, or is made of 1s, 2s and 3s, like 2.1.3."
+}
+
+fn Session.open(edit self, address: [Part]) -> List<Text> {
+  @tale.open(address)
+  @last_opened = address
+
+  sentence = @tale.sentence_at(address)
+  (first, second, third) = sentence.parts()
+  page.numbered(sentence) + [first, second, third].flat_map(part => page.numbered(part, "  "))
+}
+
+fn Session.fold(edit self, passage: [Part]) -> List<Text> {
+  if not @tale.shape.is_open(passage) { return ["{address.format(passage)} isn't open."] }
+
+  @tale.fold(passage)
+
+  // Step back out, so that folding again and again climbs to the top.
+  @last_opened = passage.first_items(max(passage.size - 1, 0))
+  page.numbered(@tale.sentence_at(passage))
+}
+
+fn Session.list(self) -> List<Text> {
+  @tale.sentences().flat_map(sentence => page.numbered(sentence))
+}

@@ -1,0 +1,28 @@
+// The reply to the last of the lines.
+fn last_reply(lines: [Str], seed: Int = 1) -> List<Text> {
+  var session = Session.new(seed), reply = List<Text>()
+  for line in lines { reply = session.reply(line) else panic("the session ended") }
+  reply
+}
+
+fn labels(lines: [Text]) -> List<Text> {
+  lines.filter(line => not line.starts_with(" ")).map(line => "{line.cut(' ').0}")
+}
+
+test "opening a hidden sentence opens the way down to it" {
+  expect labels(last_reply(["2.3", "list"])) == ["1", "2.1", "2.2", "2.3.1", "2.3.2", "2.3.3", "3"]
+}
+
+test "a dot digs down from the last passage, and a bare fold climbs back" {
+  expect last_reply(["2", ".3", ".1", "list"]) == last_reply(["2.3.1", "list"])
+  expect last_reply(["2.3.1", "fold", "fold", "list"]) == last_reply(["2", "list"])
+}
+
+test "a passage is the same when it's opened again" {
+  expect last_reply(["2.3", "fold 0", "2.3"]) == last_reply(["2.3"])
+}
+
+test "no line stops the session by accident" (line: Text) {
+  var session = Session.new(1)
+  expect (session.reply(line) is none) == (line.trim().lower_ascii() is "quit" | "q")
+}
