@@ -1,4 +1,6 @@
 // What a sentence can say happened: what has to be true before it, and what is true after it.
+import ./address { Part }
+import ./gestures { Gesture }
 import ./places { Place, Route }
 import ./world { World }
 
@@ -22,19 +24,19 @@ pub fn Milestone.after(self, world: World) -> World {
 }
 
 // A single thing that she does.
-pub type Step = reach(Milestone) | pause
+pub type Step = reach(Milestone) | pause(Gesture)
 
 pub fn Step.can_happen(self, world: World) -> Bool {
   match self {
     :reach(milestone) => milestone.can_happen(world)
-    :pause => true
+    :pause(_) => true
   }
 }
 
 pub fn Step.after(self, world: World) -> World {
   match self {
     :reach(milestone) => milestone.after(world)
-    :pause => world
+    :pause(_) => world
   }
 }
 
@@ -45,6 +47,7 @@ pub type Event =
   | win_crown(Route)
   | bring_crown_home(Route)
   | step(Step)
+  | beat(Step, Part)  // a third of a step, whose change is made by its last beat
 
 // The three acts meet at these two points.
 fn outside_lair(world: World) -> World {
@@ -60,7 +63,7 @@ pub fn Event.can_happen(self, world: World) -> Bool {
     :get_crown(_) | :seek_crown(_) => world == World.beginning(world.keeper)
     :win_crown(_) => world == outside_lair(world)
     :bring_crown_home(route) => world == clear_of_lair(world, route)
-    :step(step) => step.can_happen(world)
+    :step(step) | :beat(step, _) => step.can_happen(world)
   }
 }
 
@@ -69,6 +72,7 @@ pub fn Event.after(self, world: World) -> World {
     :get_crown(_) | :bring_crown_home(_) => World.ending(world.keeper)
     :seek_crown(_) => outside_lair(world)
     :win_crown(route) => clear_of_lair(world, route)
-    :step(step) => step.after(world)
+    :step(step) | :beat(step, :third) => step.after(world)
+    :beat(_, _) => world
   }
 }

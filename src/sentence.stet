@@ -2,6 +2,7 @@
 // nothing from what else the reader has opened.
 import random
 import ./address { Address, Part }
+import ./dice { Dice }
 import ./events { Event }
 import ./places { Keeper, Land, Route }
 import ./unfold { unfold }
@@ -11,6 +12,14 @@ pub type Sentence {
   pub readonly address: Address,
   pub readonly event: Event,
   pub readonly before: World,
+  dice: Dice,
+
+  // This chooses the words. It's handed down for as long as the same step is being told, so that a
+  // step's beats agree with it.
+  pub readonly wording: Dice,
+
+  // How many of the passages just around this sentence are about the very same event.
+  pub readonly retellings: Int,
 }
   claim @event.can_happen(@before)
 
@@ -25,7 +34,9 @@ pub fn whole_tale(seed: Int) -> Sentence {
   keeper = Keeper.all[rng.below(Keeper.all.size)]
   rng.shuffle(edit lands)
   route = Route { first: lands[0], second: lands[1], homeward: lands[2] }
-  Sentence { address: [], event: :get_crown(route), before: World.beginning(keeper) }
+  dice = Dice.new(rng.next())
+  before = World.beginning(keeper)
+  Sentence { address: [], event: :get_crown(route), before, dice, wording: dice, retellings: 0 }
 }
 
 pub fn Sentence.parts(self) -> (Sentence, Sentence, Sentence) {
@@ -34,7 +45,7 @@ pub fn Sentence.parts(self) -> (Sentence, Sentence, Sentence) {
   claim result.2.before == result.1.after()
   claim result.2.after() == @after()
 
-  events = unfold(@event, @before)
+  events = unfold(@event, @before, @dice)
   first = @child(:first, events.0, @before)
   second = @child(:second, events.1, first.after())
   third = @child(:third, events.2, second.after())
@@ -44,7 +55,10 @@ pub fn Sentence.parts(self) -> (Sentence, Sentence, Sentence) {
 fn Sentence.child(self, part: Part, event: Event, before: World) -> Sentence {
   proved require event.can_happen(before)
 
-  Sentence { address: @address + [part], event, before }
+  dice = @dice.for_part(part)
+  wording = if event == @event or event is :beat(_, _) { @wording } else { dice }
+  retellings = if event == @event { @retellings + 1 } else { 0 }
+  Sentence { address: @address + [part], event, before, dice, wording, retellings }
 }
 
 pub fn Sentence.part(self, part: Part) -> Sentence {

@@ -1,5 +1,8 @@
 // The answer to "how?": the three smaller events that an event is made of.
-import ./events { Event, Milestone }
+import ./address { Part }
+import ./dice { Dice }
+import ./events { Event, Milestone, Step }
+import ./gestures { Manner }
 import ./world { World }
 
 pub type Parts = (Event, Event, Event)
@@ -15,7 +18,7 @@ pub spec fn fits(parts: Parts, whole: Event, world: World) -> Bool {
     and parts.2.after(third_world) == whole.after(world)
 }
 
-pub fn unfold(event: Event, world: World) -> Parts {
+pub fn unfold(event: Event, world: World, dice: Dice) -> Parts {
   claim if event.can_happen(world) { fits(result, event, world) }
 
   keeper = world.keeper
@@ -36,8 +39,25 @@ pub fn unfold(event: Event, world: World) -> Parts {
       chapter(:walk(:city_gate, :throne_room)),
       chapter(:be_crowned),
     )
-    :step(_) => (:step(:pause), event, :step(:pause))
+    :step(step) => (:beat(step, :first), :beat(step, :second), :beat(step, :third))
+    :beat(step, beat) => slow_down(event, manner(step, beat), dice)
   }
 }
 
 fn chapter(milestone: Milestone) -> Event { :step(:reach(milestone)) }
+
+// A beat is told again between two gestures. This needs nothing of the world, so the tale never
+// runs out of ways to open.
+fn slow_down(event: Event, manner: Manner, dice: Dice) -> Parts {
+  before = dice.pick(gestures.leading_to(manner))
+  after = dice.pick(gestures.following())
+  (:step(:pause(before)), event, :step(:pause(after)))
+}
+
+table manner(step: Step, beat: Part) -> Manner {
+  :reach(:walk(_, _)) | _      => :moving
+  :reach(:take_crown) | :first => :moving
+  :reach(:take_crown) | _      => :handling
+  :reach(:be_crowned) | _      => :watching
+  :pause(_)           | _      => :watching
+}

@@ -1,10 +1,30 @@
 // Puts a sentence into words.
-import ../events { Milestone, Step }
+import ../events { Step }
 import ../sentence { Sentence }
-import ../world { World }
+import ./milestones
+import ./pauses
 import ./plot
+import ./wording { Wording }
 
-pub fn tell(sentence: Sentence) -> Text { punctuate(clause(sentence)) }
+const heroine = "the miller's daughter"
+
+// These pick up an event again after something has come before it.
+const resumptions = ["then", "and so", "after that,", "at last", "presently"]
+
+pub fn tell(sentence: Sentence) -> Text {
+  words = clause(sentence)
+
+  // However deep the tale's first sentence is, it has to say who "she" is.
+  if sentence.address.all(part => part == :first) and not words.contains(heroine) {
+    return "This is a tale of {heroine}, and it began when {words}."
+  }
+
+  if sentence.retellings == 0 { return punctuate(words) }
+
+  // Each retelling takes the next one, so that no part reads the same as its whole.
+  resumption = (sentence.wording.turn(resumptions.size) + sentence.retellings) % resumptions.size
+  punctuate("{resumptions[resumption]} {words}")
+}
 
 pub fn punctuate(words: Str) -> Text { "{words[..1].upper_ascii()}{words[1..]}." }
 
@@ -15,21 +35,14 @@ fn clause(sentence: Sentence) -> Text {
     :seek_crown(_) => plot.seek_crown(keeper)
     :win_crown(_) => plot.win_crown(keeper)
     :bring_crown_home(route) => plot.bring_crown_home(route)
-    :step(step) => step_words(step, sentence.before)
+    :step(step) => step_wording(step, sentence).whole
+    :beat(step, beat) => step_wording(step, sentence).beats[Int(beat)]
   }
 }
 
-fn step_words(step: Step, world: World) -> Text {
+fn step_wording(step: Step, sentence: Sentence) -> Wording {
   match step {
-    :reach(milestone) => milestone_words(milestone, world)
-    :pause => "she took a breath"
-  }
-}
-
-fn milestone_words(milestone: Milestone, world: World) -> Text {
-  match milestone {
-    :walk(from, to) => plot.walk(from, to)
-    :take_crown => plot.take_crown(world.keeper)
-    :be_crowned => plot.be_crowned
+    :reach(milestone) => milestones.wording(milestone, sentence.before.keeper)
+    :pause(gesture) => pauses.wording(gesture)
   }
 }

@@ -1,0 +1,146 @@
+// The words for gestures. Any of them may be told in any place.
+import ../gestures { Gesture }
+import ./wording { Wording }
+
+pub fn wording(gesture: Gesture) -> Wording {
+  match gesture {
+    :gather_skirts => Wording(
+      "she gathered up her skirts",
+      "she caught hold of a fold of her skirt",
+      "she shook a little flour out of the hem",
+      "she lifted the hem clear of her boots",
+    )
+    :mind_feet => Wording(
+      "she looked where she was putting her feet",
+      "she glanced down at her boots",
+      "she picked a good firm spot for her left foot",
+      "she picked a better one for her right",
+    )
+    :square_up => Wording(
+      "she squared her shoulders",
+      "she rolled one shoulder back",
+      "she rolled the other shoulder back to match",
+      "she stuck out her chin",
+    )
+    :stamp_boots => Wording(
+      "she stamped her feet well down into her boots",
+      "she stamped her left foot",
+      "she stamped her right foot",
+      "she wriggled her toes, and counted ten",
+    )
+    :clear_throat => Wording(
+      "she cleared her throat",
+      "she swallowed",
+      "she put her fist to her mouth",
+      "she gave a small, polite cough",
+    )
+    :choose_words => Wording(
+      "she chose her words",
+      "she thought of a grand way to put it",
+      "she thought of a plain way to put it",
+      "she decided that plain was best",
+    )
+    :mind_manners => Wording(
+      "she remembered her manners",
+      "she seemed to feel her grandmother's eye on her",
+      "she put one foot behind the other",
+      "she bobbed a curtsy",
+    )
+    :smooth_apron => Wording(
+      "she smoothed her apron",
+      "she noticed a crease in her apron",
+      "she chased the crease down to the corner",
+      "she gave the corner a tug",
+    )
+    :flex_fingers => Wording(
+      "she flexed her fingers",
+      "she made a fist",
+      "she spread her fingers as wide as they would go",
+      "her little finger cracked",
+    )
+    :wipe_palms => Wording(
+      "she wiped her palms on her apron",
+      "she found that her palms were damp",
+      "she hunted out the cleanest part of her apron",
+      "she rubbed one palm dry, and then the other",
+    )
+    :plant_feet => Wording(
+      "she planted her feet",
+      "she slid one foot out sideways",
+      "she bent her knees, as if to lift a sack",
+      "she let her weight settle",
+    )
+    :recall_father => Wording(
+      "she thought how her father would go about it",
+      "she pictured the miller, white to the eyebrows",
+      "she remembered how slowly his big hands moved",
+      "she made up her mind not to hurry",
+    )
+    :hold_still => Wording(
+      "she held quite still",
+      "she stopped her feet from shuffling",
+      "she stopped her fingers from fidgeting",
+      "even her apron strings hung quiet",
+    )
+    :listen => Wording(
+      "she listened",
+      "she tipped her head to one side",
+      "she heard her own heart going like the mill clapper",
+      "she listened past her heart, to everything else",
+    )
+    :look_about => Wording(
+      "she looked about her",
+      "she looked to the left",
+      "she looked to the right",
+      "she looked up, which most people forget to do",
+    )
+    :count_to_three => Wording(
+      "she counted to three",
+      "she counted one",
+      "she counted two",
+      "she counted two and a half, and then three",
+    )
+    :breathe_out => Wording(
+      "she let out her breath",
+      "she noticed that she had been holding her breath",
+      "she puffed out her cheeks",
+      "she blew, just enough to stir her fringe",
+    )
+    :nod => Wording(
+      "she nodded to herself",
+      "she asked herself if that was how things stood",
+      "she answered herself that it was",
+      "her chin went down, and came up again",
+    )
+    :tuck_hair => Wording(
+      "she tucked a curl behind her ear",
+      "a curl tickled her cheek",
+      "she wound the curl around one finger",
+      "she put the curl behind her ear, and told it to stay",
+    )
+    :store_up => Wording(
+      "she saved that up, to tell by the fire some day",
+      "she thought what a story all this would make",
+      "she tried a line of the story over in her head",
+      "she put the line away where she kept such things",
+    )
+    :hum => Wording(
+      "she hummed a bar of the grinding song",
+      "the old grinding song came into her head",
+      "she felt about for the first note",
+      "she hummed as far as the part that she always forgot",
+    )
+    :recall_saying => Wording(
+      "she thought of one of her grandmother's sayings",
+      "she wondered what her grandmother would have said",
+      "her grandmother would have said that a sack is filled a grain at a time",
+      "she had to admit that there was something in that",
+    )
+    :wish_for_luck => Wording(
+      "she crossed her fingers for luck",
+      "she thought that a little luck would do no harm",
+      "she hooked one finger over the next",
+      "she held her fingers crossed until the luck had had time to take",
+    )
+  }
+}

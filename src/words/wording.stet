@@ -1,0 +1,13 @@
+// The words for a step, as one clause and as three. A clause has no capital at its start and no
+// full stop, so that something can be put in front of it. Other sentences may come between two
+// beats, so a beat can't say "it" or "he" of something in the beat before.
+pub data Wording { whole: Text, beats: [Text; 3] }
+
+pub fn Wording.new(
+  take whole: Text,
+  take first: Text,
+  take second: Text,
+  take third: Text,
+) -> Wording {
+  Wording { whole, beats: [first, second, third] }
+}
