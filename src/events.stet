@@ -1,13 +1,17 @@
 // What a sentence can say happened: what has to be true before it, and what is true after it.
 import ./address { Part }
 import ./gestures { Gesture }
+import ./helpers { Helper }
 import ./places { Place, Route }
+import ./troubles { Trial, Trouble }
 import ./world { World }
 
 // The lasting changes, which no later sentence undoes.
 pub type Milestone = walk(Place, Place) | take_crown | be_crowned
 
 pub fn Milestone.can_happen(self, world: World) -> Bool {
+  if not world.is_settled() { return false }
+
   match self {
     :walk(from, _) => world.place == from
     :take_crown => world.place == world.keeper.lair and world.crown == :stolen
@@ -24,11 +28,21 @@ pub fn Milestone.after(self, world: World) -> World {
 }
 
 // A single thing that she does.
-pub type Step = reach(Milestone) | pause(Gesture)
+pub type Step =
+  | reach(Milestone)
+  | meet(Trouble)
+  | remedy(Trouble)
+  | take_loan(Helper)
+  | give_back(Helper)
+  | pause(Gesture)
 
 pub fn Step.can_happen(self, world: World) -> Bool {
   match self {
     :reach(milestone) => milestone.can_happen(world)
+    :meet(trouble) => world.trouble_needing(trouble.remedy()) is none
+    :remedy(trouble) => world.faces(trouble) and world.holds(trouble.remedy())
+    :take_loan(helper) => world.can_get(:tool_of(helper))
+    :give_back(helper) => world.holds(:tool_of(helper)) and helper.is_found_at(world.place)
     :pause(_) => true
   }
 }
@@ -36,6 +50,10 @@ pub fn Step.can_happen(self, world: World) -> Bool {
 pub fn Step.after(self, world: World) -> World {
   match self {
     :reach(milestone) => milestone.after(world)
+    :meet(trouble) => world.with_trouble(trouble, true)
+    :remedy(trouble) => world.with_trouble(trouble, false)
+    :take_loan(helper) => world.with_in_hand(:tool_of(helper), true)
+    :give_back(helper) => world.with_in_hand(:tool_of(helper), false)
     :pause(_) => world
   }
 }
@@ -46,6 +64,8 @@ pub type Event =
   | seek_crown(Route)
   | win_crown(Route)
   | bring_crown_home(Route)
+  | chapter(Trial, Milestone)
+  | overcome(Trouble)  // getting the remedy, using it, and being done with it
   | step(Step)
   | beat(Step, Part)  // a third of a step, whose change is made by its last beat
 
@@ -63,6 +83,8 @@ pub fn Event.can_happen(self, world: World) -> Bool {
     :get_crown(_) | :seek_crown(_) => world == World.beginning(world.keeper)
     :win_crown(_) => world == outside_lair(world)
     :bring_crown_home(route) => world == clear_of_lair(world, route)
+    :chapter(trial, milestone) => world.place == trial.helper.home and milestone.can_happen(world)
+    :overcome(trouble) => world.faces(trouble) and world.can_get(trouble.remedy())
     :step(step) | :beat(step, _) => step.can_happen(world)
   }
 }
@@ -72,6 +94,8 @@ pub fn Event.after(self, world: World) -> World {
     :get_crown(_) | :bring_crown_home(_) => World.ending(world.keeper)
     :seek_crown(_) => outside_lair(world)
     :win_crown(route) => clear_of_lair(world, route)
+    :chapter(_, milestone) => milestone.after(world)
+    :overcome(trouble) => world.with_trouble(trouble, false)
     :step(step) | :beat(step, :third) => step.after(world)
     :beat(_, _) => world
   }

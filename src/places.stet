@@ -1,4 +1,5 @@
 // The map of the tale, and those who might have stolen the crown.
+import ./troubles { Trial }
 
 pub table Place | title: Str                       | preposition: Str {
   mill          | "the mill"                       | "at"
@@ -24,12 +25,12 @@ pub table Keeper | title: Str   | threshold: Place | lair: Place {
 }
 
 // The wild country that a road may cross.
-pub table Land | place: Place {
-  wood         | :wood
-  river        | :river
-  marsh        | :marsh
-  pass         | :pass
-  moor         | :moor
+pub table Land | place: Place | trial: Trial {
+  wood         | :wood        | :thorns
+  river        | :river       | :broken_bridge
+  marsh        | :marsh       | :fog
+  pass         | :pass        | :snowdrift
+  moor         | :moor        | :black_hound
 }
 
 // She crosses two lands on the way to the lair, and a third on the way to the city.

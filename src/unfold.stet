@@ -25,9 +25,9 @@ pub fn unfold(event: Event, world: World, dice: Dice) -> Parts {
   match event {
     :get_crown(route) => (:seek_crown(route), :win_crown(route), :bring_crown_home(route))
     :seek_crown(route) => (
-      chapter(:walk(:mill, route.first.place)),
-      chapter(:walk(route.first.place, route.second.place)),
-      chapter(:walk(route.second.place, keeper.threshold)),
+      :chapter(:jammed_wheel, :walk(:mill, route.first.place)),
+      :chapter(route.first.trial, :walk(route.first.place, route.second.place)),
+      :chapter(route.second.trial, :walk(route.second.place, keeper.threshold)),
     )
     :win_crown(route) => (
       chapter(:walk(keeper.threshold, keeper.lair)),
@@ -35,10 +35,16 @@ pub fn unfold(event: Event, world: World, dice: Dice) -> Parts {
       chapter(:walk(keeper.lair, route.homeward.place)),
     )
     :bring_crown_home(route) => (
-      chapter(:walk(route.homeward.place, :city_gate)),
-      chapter(:walk(:city_gate, :throne_room)),
-      chapter(:be_crowned),
+      :chapter(route.homeward.trial, :walk(route.homeward.place, :city_gate)),
+      :chapter(:sleeping_watch, :walk(:city_gate, :throne_room)),
+      :chapter(:doubting_chancellor, :be_crowned),
     )
+    :chapter(trial, milestone) =>
+      (:step(:meet(:trial(trial))), :overcome(:trial(trial)), :step(:reach(milestone)))
+    :overcome(trouble) => match trouble.remedy() {
+      :tool_of(helper) =>
+        (:step(:take_loan(helper)), :step(:remedy(trouble)), :step(:give_back(helper)))
+    }
     :step(step) => (:beat(step, :first), :beat(step, :second), :beat(step, :third))
     :beat(step, beat) => slow_down(event, manner(step, beat), dice)
   }
@@ -55,9 +61,10 @@ fn slow_down(event: Event, manner: Manner, dice: Dice) -> Parts {
 }
 
 table manner(step: Step, beat: Part) -> Manner {
-  :reach(:walk(_, _)) | _      => :moving
-  :reach(:take_crown) | :first => :moving
-  :reach(:take_crown) | _      => :handling
-  :reach(:be_crowned) | _      => :watching
-  :pause(_)           | _      => :watching
+  :reach(:walk(_, _))            | _      => :moving
+  :reach(:take_crown)            | :first => :moving
+  :reach(:take_crown)            | _      => :handling
+  :remedy(_)                     | _      => :handling
+  :take_loan(_) or :give_back(_) | :third => :handling
+  _                              | _      => :watching
 }

@@ -12,3 +12,15 @@ test "the crown is taken in the middle of the middle act" {
   expect not steal.can_happen(at_the_door)
   expect steal.after(enter.after(at_the_door)).crown == :carried
 }
+
+test "a chapter's tool is out on loan only while the trial is being overcome" {
+  met = Event.step(:meet(:trial(:jammed_wheel))).after(World.beginning(:giant))
+  (borrow, use, give_back) = unfold(:overcome(:trial(:jammed_wheel)), met, Dice.new(0))
+  expect not use.can_happen(met)
+
+  lent = borrow.after(met)
+  expect lent.holds(:tool_of(:person(:eel_catcher)))
+  expect not borrow.can_happen(lent)
+  expect not Event.step(:reach(:walk(:mill, :wood))).can_happen(use.after(lent))
+  expect give_back.after(use.after(lent)) == World.beginning(:giant)
+}

@@ -1,9 +1,12 @@
 // Puts a sentence into words.
 import ../events { Step }
 import ../sentence { Sentence }
+import ./errands
+import ./loans
 import ./milestones
 import ./pauses
 import ./plot
+import ./trials
 import ./wording { Wording }
 
 const heroine = "the miller's daughter"
@@ -35,6 +38,8 @@ fn clause(sentence: Sentence) -> Text {
     :seek_crown(_) => plot.seek_crown(keeper)
     :win_crown(_) => plot.win_crown(keeper)
     :bring_crown_home(route) => plot.bring_crown_home(route)
+    :chapter(trial, milestone) => trials.chapter(trial, milestone, keeper, sentence.wording)
+    :overcome(trouble) => errands.script(trouble, sentence.before).solved
     :step(step) => step_wording(step, sentence).whole
     :beat(step, beat) => step_wording(step, sentence).beats[Int(beat)]
   }
@@ -43,6 +48,10 @@ fn clause(sentence: Sentence) -> Text {
 fn step_wording(step: Step, sentence: Sentence) -> Wording {
   match step {
     :reach(milestone) => milestones.wording(milestone, sentence.before.keeper)
+    :meet(trouble) => errands.script(trouble, sentence.before).arises
+    :remedy(trouble) => errands.script(trouble, sentence.before).remedied
+    :take_loan(helper) => loans.lend(helper, sentence.wording)
+    :give_back(helper) => loans.give_back(helper, sentence.wording)
     :pause(gesture) => pauses.wording(gesture)
   }
 }

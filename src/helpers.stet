@@ -1,0 +1,34 @@
+// Those who help her. Each has one tool to lend.
+import ./places { Place }
+
+// People stay at home.
+pub table Person | title: Str        | tool: Str         | home: Place {
+  eel_catcher    | "the eel-catcher" | "boathook"        | :mill
+  woodcutter     | "the woodcutter"  | "billhook"        | :wood
+  boatwright     | "the boatwright"  | "mallet"          | :river
+  peat_cutter    | "the peat-cutter" | "pair of bellows" | :marsh
+  hermit         | "the hermit"      | "shovel"          | :pass
+  shepherd       | "the shepherd"    | "whistle"         | :moor
+  crier          | "the town crier"  | "handbell"        | :city_gate
+  goldsmith      | "the goldsmith"   | "touchstone"      | :throne_room
+}
+
+pub type Helper = person(Person)
+
+pub fn Helper.title(self) -> Str {
+  match self {
+    :person(person) => person.title
+  }
+}
+
+pub fn Helper.tool(self) -> Str {
+  match self {
+    :person(person) => person.tool
+  }
+}
+
+pub fn Helper.is_found_at(self, place: Place) -> Bool {
+  match self {
+    :person(person) => person.home == place
+  }
+}
