@@ -2,15 +2,24 @@
 import ./places { Place }
 
 // People stay at home.
-pub table Person | title: Str        | tool: Str         | home: Place {
-  eel_catcher    | "the eel-catcher" | "boathook"        | :mill
-  woodcutter     | "the woodcutter"  | "billhook"        | :wood
-  boatwright     | "the boatwright"  | "mallet"          | :river
-  peat_cutter    | "the peat-cutter" | "pair of bellows" | :marsh
-  hermit         | "the hermit"      | "shovel"          | :pass
-  shepherd       | "the shepherd"    | "whistle"         | :moor
-  crier          | "the town crier"  | "handbell"        | :city_gate
-  goldsmith      | "the goldsmith"   | "touchstone"      | :throne_room
+pub table Person | title: Str           | tool: Str         | home: Place {
+  eel_catcher    | "the eel-catcher"    | "boathook"        | :mill
+  woodcutter     | "the woodcutter"     | "billhook"        | :wood
+  boatwright     | "the boatwright"     | "mallet"          | :river
+  peat_cutter    | "the peat-cutter"    | "pair of bellows" | :marsh
+  hermit         | "the hermit"         | "shovel"          | :pass
+  shepherd       | "the shepherd"       | "whistle"         | :moor
+  thatcher       | "the thatcher"       | "ladder"          | :giants_door
+  harper         | "the giant's harper" | "harp"            | :giants_hall
+  cook           | "the giant's cook"   | "ladle"           | :giants_hall
+  miner          | "the miner"          | "crowbar"         | :cave_mouth
+  knight         | "the rusty knight"   | "lance"           | :dragons_den
+  goblin         | "the goblin"         | "bucket"          | :dragons_den
+  painter        | "the sign painter"   | "paintbrush"      | :tower_foot
+  apprentice     | "the apprentice"     | "shaving mirror"  | :wizards_study
+  boot_boy       | "the boot boy"       | "clothesline"     | :wizards_study
+  crier          | "the town crier"     | "handbell"        | :city_gate
+  goldsmith      | "the goldsmith"      | "touchstone"      | :throne_room
 }
 
 pub type Helper = person(Person)

@@ -24,6 +24,13 @@ pub table Keeper | title: Str   | threshold: Place | lair: Place {
   wizard         | "the wizard" | :tower_foot      | :wizards_study
 }
 
+// What keeps her from getting in, from taking the crown, and from getting out.
+pub table defenses(keeper: Keeper) -> (Trial, Trial, Trial) {
+  :giant  => (:high_latch, :wakeful_giant, :giants_cat)
+  :dragon => (:boulder, :sprawling_dragon, :fire)
+  :wizard => (:no_door, :frog_spell, :broom)
+}
+
 // The wild country that a road may cross.
 pub table Land | place: Place | trial: Trial {
   wood         | :wood        | :thorns

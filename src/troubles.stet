@@ -9,6 +9,15 @@ pub table Trial       | helper: Person {
   fog                 | :peat_cutter
   snowdrift           | :hermit
   black_hound         | :shepherd
+  high_latch          | :thatcher
+  wakeful_giant       | :harper
+  giants_cat          | :cook
+  boulder             | :miner
+  sprawling_dragon    | :knight
+  fire                | :goblin
+  no_door             | :painter
+  frog_spell          | :apprentice
+  broom               | :boot_boy
   sleeping_watch      | :crier
   doubting_chancellor | :goldsmith
 }

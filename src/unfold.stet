@@ -1,8 +1,9 @@
 // The answer to "how?": the three smaller events that an event is made of.
 import ./address { Part }
 import ./dice { Dice }
-import ./events { Event, Milestone, Step }
+import ./events { Event, Step }
 import ./gestures { Manner }
+import ./places { defenses }
 import ./world { World }
 
 pub type Parts = (Event, Event, Event)
@@ -29,11 +30,14 @@ pub fn unfold(event: Event, world: World, dice: Dice) -> Parts {
       :chapter(route.first.trial, :walk(route.first.place, route.second.place)),
       :chapter(route.second.trial, :walk(route.second.place, keeper.threshold)),
     )
-    :win_crown(route) => (
-      chapter(:walk(keeper.threshold, keeper.lair)),
-      chapter(:take_crown),
-      chapter(:walk(keeper.lair, route.homeward.place)),
-    )
+    :win_crown(route) => {
+      (way_in, guard, way_out) = defenses(keeper)
+      (
+        :chapter(way_in, :walk(keeper.threshold, keeper.lair)),
+        :chapter(guard, :take_crown),
+        :chapter(way_out, :walk(keeper.lair, route.homeward.place)),
+      )
+    }
     :bring_crown_home(route) => (
       :chapter(route.homeward.trial, :walk(route.homeward.place, :city_gate)),
       :chapter(:sleeping_watch, :walk(:city_gate, :throne_room)),
@@ -49,8 +53,6 @@ pub fn unfold(event: Event, world: World, dice: Dice) -> Parts {
     :beat(step, beat) => slow_down(event, manner(step, beat), dice)
   }
 }
-
-fn chapter(milestone: Milestone) -> Event { :step(:reach(milestone)) }
 
 // A beat is told again between two gestures. This needs nothing of the world, so the tale never
 // runs out of ways to open.

@@ -86,7 +86,7 @@ fn leaving(place: Place) -> (Str, Str, Str) {
     :city_gate => (
       "she made her way up through the city",
       "she stepped in under the arch",
-      "she held up the crown, and the crowd made way",
+      "people saw what she was carrying, and fell in behind her",
     )
     :throne_room => panic("the tale ends in the throne room")
   }
