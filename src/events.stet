@@ -3,7 +3,7 @@ import ./address { Part }
 import ./gestures { Gesture }
 import ./helpers { Helper }
 import ./places { Place, Route }
-import ./troubles { Trial, Trouble }
+import ./troubles { Trial, Trifle, Trouble }
 import ./world { World }
 
 // The lasting changes, which no later sentence undoes.
@@ -34,6 +34,8 @@ pub type Step =
   | remedy(Trouble)
   | take_loan(Helper)
   | give_back(Helper)
+  | find(Trifle)
+  | part_with(Trifle, Trouble)  // once it has served for that trouble
   | pause(Gesture)
 
 pub fn Step.can_happen(self, world: World) -> Bool {
@@ -43,6 +45,8 @@ pub fn Step.can_happen(self, world: World) -> Bool {
     :remedy(trouble) => world.faces(trouble) and world.holds(trouble.remedy())
     :take_loan(helper) => world.can_get(:tool_of(helper))
     :give_back(helper) => world.holds(:tool_of(helper)) and helper.is_found_at(world.place)
+    :find(trifle) => world.can_get(:trifle(trifle))
+    :part_with(trifle, _) => world.holds(:trifle(trifle))
     :pause(_) => true
   }
 }
@@ -54,6 +58,8 @@ pub fn Step.after(self, world: World) -> World {
     :remedy(trouble) => world.with_trouble(trouble, false)
     :take_loan(helper) => world.with_in_hand(:tool_of(helper), true)
     :give_back(helper) => world.with_in_hand(:tool_of(helper), false)
+    :find(trifle) => world.with_in_hand(:trifle(trifle), true)
+    :part_with(trifle, _) => world.with_in_hand(:trifle(trifle), false)
     :pause(_) => world
   }
 }
@@ -66,6 +72,7 @@ pub type Event =
   | bring_crown_home(Route)
   | chapter(Trial, Milestone)
   | overcome(Trouble)  // getting the remedy, using it, and being done with it
+  | borrow(Helper)     // asking, paying the price, and taking the loan
   | step(Step)
   | beat(Step, Part)  // a third of a step, whose change is made by its last beat
 
@@ -85,6 +92,7 @@ pub fn Event.can_happen(self, world: World) -> Bool {
     :bring_crown_home(route) => world == clear_of_lair(world, route)
     :chapter(trial, milestone) => world.place == trial.helper.home and milestone.can_happen(world)
     :overcome(trouble) => world.faces(trouble) and world.can_get(trouble.remedy())
+    :borrow(helper) => world.can_get(:tool_of(helper))
     :step(step) | :beat(step, _) => step.can_happen(world)
   }
 }
@@ -96,6 +104,7 @@ pub fn Event.after(self, world: World) -> World {
     :win_crown(route) => clear_of_lair(world, route)
     :chapter(_, milestone) => milestone.after(world)
     :overcome(trouble) => world.with_trouble(trouble, false)
+    :borrow(helper) => world.with_in_hand(:tool_of(helper), true)
     :step(step) | :beat(step, :third) => step.after(world)
     :beat(_, _) => world
   }

@@ -22,22 +22,45 @@ pub table Person | title: Str           | tool: Str         | home: Place {
   goldsmith      | "the goldsmith"      | "touchstone"      | :throne_room
 }
 
-pub type Helper = person(Person)
+// Creatures turn up wherever she is, and so their tools are borrowed again and again.
+pub table Creature | title: Str        | tool: Str {
+  field_mouse      | "the field mouse" | "needle"
+  spider           | "the spider"      | "reel of silk"
+  hedgehog         | "the hedgehog"    | "comb"
+  wren             | "the wren"        | "feather"
+  toad             | "the toad"        | "flask"
+  glow_worm        | "the glow-worm"   | "lantern"
+  beetle           | "the beetle"      | "pair of tweezers"
+  bee              | "the bumblebee"   | "honey pot"
+  moth             | "the moth"        | "fan"
+  mole             | "the mole"        | "spoon"
+  cricket          | "the cricket"     | "fiddle"
+  dormouse         | "the dormouse"    | "muff"
+  squirrel         | "the squirrel"    | "brush"
+  snail            | "the snail"       | "jar of salve"
+  woodpecker       | "the woodpecker"  | "hammer"
+  ant              | "the ant"         | "oil can"
+}
+
+pub type Helper = person(Person) | creature(Creature)
 
 pub fn Helper.title(self) -> Str {
   match self {
     :person(person) => person.title
+    :creature(creature) => creature.title
   }
 }
 
 pub fn Helper.tool(self) -> Str {
   match self {
     :person(person) => person.tool
+    :creature(creature) => creature.tool
   }
 }
 
 pub fn Helper.is_found_at(self, place: Place) -> Bool {
   match self {
     :person(person) => person.home == place
+    :creature(_) => true
   }
 }

@@ -1,5 +1,5 @@
 // What gets in her way, and what it takes to put each thing right.
-import ./helpers { Helper, Person }
+import ./helpers { Creature, Helper, Person }
 
 // The great obstacle of a chapter. It lies where its helper lives.
 pub table Trial       | helper: Person {
@@ -22,20 +22,73 @@ pub table Trial       | helper: Person {
   doubting_chancellor | :goldsmith
 }
 
-pub type Trouble = trial(Trial)
+pub type Trouble =
+  | trial(Trial)
+  | chore(Person)           // what a person wants done in return for a loan
+  | wish(Creature, Trifle)  // what a creature wants in return for one
 
-pub type Remedy = tool_of(Helper)
+// Things that belong to nobody. There's always another to be found, wherever she is.
+pub table Trifle | noun: Str {
+  button         | "button"
+  bead           | "blue bead"
+  hazelnut       | "hazelnut"
+  ribbon         | "scrap of ribbon"
+  pin            | "pin"
+}
 
-pub const remedy_count = Person.all.size
+pub type Remedy = tool_of(Helper) | trifle(Trifle)
+
+pub const remedy_count = Person.all.size + Creature.all.size + Trifle.all.size
 
 pub fn Remedy.index(self) -> Int {
   match self {
     :tool_of(:person(person)) => Int(person)
+    :tool_of(:creature(creature)) => Person.all.size + Int(creature)
+    :trifle(trifle) => Person.all.size + Creature.all.size + Int(trifle)
+  }
+}
+
+pub fn Remedy.noun(self) -> Str {
+  match self {
+    :tool_of(helper) => helper.tool()
+    :trifle(trifle) => trifle.noun
   }
 }
 
 pub fn Trouble.remedy(self) -> Remedy {
   match self {
     :trial(trial) => :tool_of(:person(trial.helper))
+    :chore(person) => chore_remedy(person)
+    :wish(_, trifle) => :trifle(trifle)
+  }
+}
+
+pub table chore_remedy(person: Person) -> Remedy {
+  :eel_catcher => :tool_of(:creature(:spider))
+  :woodcutter  => :tool_of(:creature(:beetle))
+  :boatwright  => :trifle(:button)
+  :peat_cutter => :tool_of(:creature(:glow_worm))
+  :hermit      => :tool_of(:creature(:hedgehog))
+  :shepherd    => :tool_of(:creature(:cricket))
+  :thatcher    => :tool_of(:creature(:field_mouse))
+  :harper      => :tool_of(:creature(:dormouse))
+  :cook        => :tool_of(:creature(:moth))
+  :miner       => :tool_of(:creature(:woodpecker))
+  :knight      => :tool_of(:creature(:ant))
+  :goblin      => :tool_of(:creature(:snail))
+  :painter     => :tool_of(:creature(:wren))
+  :apprentice  => :tool_of(:creature(:toad))
+  :boot_boy    => :tool_of(:creature(:squirrel))
+  :crier       => :tool_of(:creature(:bee))
+  :goldsmith   => :trifle(:pin)
+}
+
+const wishes: List<Trifle> = [:button, :bead, :button, :hazelnut, :button, :ribbon, :button]
+
+// What a helper might ask in return for a loan.
+pub fn prices(helper: Helper) -> List<Trouble> {
+  match helper {
+    :person(person) => [:chore(person)]
+    :creature(creature) => wishes.map(trifle => Trouble.wish(creature, trifle))
   }
 }

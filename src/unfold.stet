@@ -4,6 +4,7 @@ import ./dice { Dice }
 import ./events { Event, Step }
 import ./gestures { Manner }
 import ./places { defenses }
+import ./troubles { Trouble, prices }
 import ./world { World }
 
 pub type Parts = (Event, Event, Event)
@@ -46,16 +47,36 @@ pub fn unfold(event: Event, world: World, dice: Dice) -> Parts {
     :chapter(trial, milestone) =>
       (:step(:meet(:trial(trial))), :overcome(:trial(trial)), :step(:reach(milestone)))
     :overcome(trouble) => match trouble.remedy() {
-      :tool_of(helper) =>
-        (:step(:take_loan(helper)), :step(:remedy(trouble)), :step(:give_back(helper)))
+      :tool_of(helper) => (:borrow(helper), :step(:remedy(trouble)), :step(:give_back(helper)))
+      :trifle(trifle) =>
+        (:step(:find(trifle)), :step(:remedy(trouble)), :step(:part_with(trifle, trouble)))
+    }
+    :borrow(helper) => {
+      loan = Event.step(:take_loan(helper))
+      price =
+        choose_trouble(prices(helper), world, dice) else return slow_down(loan, :speaking, dice)
+      set_back(loan, price)
     }
     :step(step) => (:beat(step, :first), :beat(step, :second), :beat(step, :third))
     :beat(step, beat) => slow_down(event, manner(step, beat), dice)
   }
 }
 
-// A beat is told again between two gestures. This needs nothing of the world, so the tale never
-// runs out of ways to open.
+// Returns none if the world has room for none of them.
+fn choose_trouble(troubles: [Trouble], world: World, dice: Dice) -> Trouble? {
+  claim if result is some(trouble) { world.has_room_for(trouble) }
+
+  possible = troubles.filter(trouble => world.has_room_for(trouble))
+  if possible.is_empty() { none } else { possible[dice.turn(possible.size)] }
+}
+
+// A trouble comes and goes before the event.
+fn set_back(event: Event, trouble: Trouble) -> Parts {
+  (:step(:meet(trouble)), :overcome(trouble), event)
+}
+
+// The event is told between two gestures. This needs nothing of the world, so the tale never runs
+// out of ways to open.
 fn slow_down(event: Event, manner: Manner, dice: Dice) -> Parts {
   before = dice.pick(gestures.leading_to(manner))
   after = dice.pick(gestures.following())
@@ -63,10 +84,11 @@ fn slow_down(event: Event, manner: Manner, dice: Dice) -> Parts {
 }
 
 table manner(step: Step, beat: Part) -> Manner {
-  :reach(:walk(_, _))            | _      => :moving
-  :reach(:take_crown)            | :first => :moving
-  :reach(:take_crown)            | _      => :handling
-  :remedy(_)                     | _      => :handling
-  :take_loan(_) or :give_back(_) | :third => :handling
-  _                              | _      => :watching
+  :reach(:walk(_, _))            | _             => :moving
+  :reach(:take_crown)            | :first        => :moving
+  :reach(:take_crown)            | _             => :handling
+  :meet(:chore(_) | :wish(_, _)) | :second       => :speaking
+  :remedy(_) or :find(_) or :part_with(_, _) | _ => :handling
+  :take_loan(_) or :give_back(_) | :third        => :handling
+  _                              | _             => :watching
 }

@@ -27,6 +27,7 @@ pub fn World.holds(self, remedy: Remedy) -> Bool { @in_hand[remedy.index()] }
 pub fn World.is_within_reach(self, remedy: Remedy) -> Bool {
   match remedy {
     :tool_of(helper) => helper.is_found_at(@place)
+    :trifle(_) => true
   }
 }
 
@@ -37,6 +38,11 @@ pub fn World.can_get(self, remedy: Remedy) -> Bool {
 pub fn World.trouble_needing(self, remedy: Remedy) -> Trouble? { @troubles[remedy.index()] }
 
 pub fn World.faces(self, trouble: Trouble) -> Bool { @trouble_needing(trouble.remedy()) == trouble }
+
+// A trouble is only brought into the tale if its remedy is there to be had, and isn't spoken for.
+pub fn World.has_room_for(self, trouble: Trouble) -> Bool {
+  @trouble_needing(trouble.remedy()) is none and @can_get(trouble.remedy())
+}
 
 pub fn World.with_in_hand(self, remedy: Remedy, is_held: Bool) -> World {
   var next = self

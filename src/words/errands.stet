@@ -1,11 +1,16 @@
 // Finds the script for any trouble.
+import ../dice { Dice }
 import ../troubles { Trouble }
 import ../world { World }
+import ./chores
 import ./scripts { Script }
 import ./trials
+import ./trifles
 
-pub fn script(trouble: Trouble, world: World) -> Script {
+pub fn script(trouble: Trouble, world: World, dice: Dice) -> Script {
   match trouble {
     :trial(trial) => trials.script(trial, world.keeper)
+    :chore(person) => chores.script(person, dice)
+    :wish(creature, trifle) => trifles.wish(creature, trifle, dice)
   }
 }

@@ -1,7 +1,19 @@
 // The words for borrowing a tool and giving it back. They have to suit any helper and any tool.
 import ../dice { Dice }
 import ../helpers { Helper }
-import ./wording { Wording }
+import ./wording { Wording, with_article }
+
+pub fn borrow(helper: Helper, dice: Dice) -> Text {
+  owner = helper.title()
+  tool = with_article(helper.tool())
+  dice.pick([
+    "she borrowed {tool} from {owner}",
+    "she talked {owner} into lending her {tool}",
+    "she went to {owner}, and came away with {tool}",
+    "she got the loan of {tool} from {owner}",
+    "she persuaded {owner} to trust her with {tool}",
+  ])
+}
 
 pub fn lend(helper: Helper, dice: Dice) -> Wording {
   owner = helper.title()

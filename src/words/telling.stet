@@ -7,6 +7,7 @@ import ./milestones
 import ./pauses
 import ./plot
 import ./trials
+import ./trifles
 import ./wording { Wording }
 
 const heroine = "the miller's daughter"
@@ -39,7 +40,8 @@ fn clause(sentence: Sentence) -> Text {
     :win_crown(_) => plot.win_crown(keeper)
     :bring_crown_home(route) => plot.bring_crown_home(route)
     :chapter(trial, milestone) => trials.chapter(trial, milestone, keeper, sentence.wording)
-    :overcome(trouble) => errands.script(trouble, sentence.before).solved
+    :overcome(trouble) => errands.script(trouble, sentence.before, sentence.wording).solved
+    :borrow(helper) => loans.borrow(helper, sentence.wording)
     :step(step) => step_wording(step, sentence).whole
     :beat(step, beat) => step_wording(step, sentence).beats[Int(beat)]
   }
@@ -48,10 +50,12 @@ fn clause(sentence: Sentence) -> Text {
 fn step_wording(step: Step, sentence: Sentence) -> Wording {
   match step {
     :reach(milestone) => milestones.wording(milestone, sentence.before.keeper)
-    :meet(trouble) => errands.script(trouble, sentence.before).arises
-    :remedy(trouble) => errands.script(trouble, sentence.before).remedied
+    :meet(trouble) => errands.script(trouble, sentence.before, sentence.wording).arises
+    :remedy(trouble) => errands.script(trouble, sentence.before, sentence.wording).remedied
     :take_loan(helper) => loans.lend(helper, sentence.wording)
     :give_back(helper) => loans.give_back(helper, sentence.wording)
+    :find(trifle) => trifles.find(trifle, sentence.before.place, sentence.wording)
+    :part_with(trifle, trouble) => trifles.part_with(trifle, trouble, sentence.wording)
     :pause(gesture) => pauses.wording(gesture)
   }
 }

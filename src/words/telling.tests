@@ -25,3 +25,13 @@ test "the first sentence names the miller's daughter, at any depth" (seed: Int) 
     sentence = sentence.part(:first)
   }
 }
+
+// Whether some sentence at most this many levels down says so.
+fn leads_to(sentence: Sentence, words: Str, levels: Int) -> Bool {
+  tell(sentence).contains(words)
+    or (levels > 0 and Part.all.any(part => leads_to(sentence.part(part), words, levels - 1)))
+}
+
+test "the tale goes down to the finding of a button" {
+  expect leads_to(whole_tale(each(0..10)), "She found a button ", 8)
+}

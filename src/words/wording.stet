@@ -11,3 +11,9 @@ pub fn Wording.new(
 ) -> Wording {
   Wording { whole, beats: [first, second, third] }
 }
+
+pub fn with_article(noun: Str) -> Text {
+  if "aeiou".has(noun[0]) { "an {noun}" } else { "a {noun}" }
+}
+
+expect with_article("oil can") == "an oil can" and with_article("button") == "a button"
