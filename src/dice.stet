@@ -9,6 +9,9 @@ pub fn Dice.new(count: u64) -> Dice { Dice { count } }
 
 pub fn Dice.for_part(self, part: Part) -> Dice { Dice { count: @count *% 3 +% u64(part.number) } }
 
+// For an event that's told again, which moves on through the choices instead of circling a few.
+pub fn Dice.again(self) -> Dice { Dice { count: @count +% 13 } }
+
 // Neighbors take the choices in turn, which repeats less than chance would. Keep the number of
 // choices from being a multiple of three, or the same part of each passage would get the same few.
 pub fn Dice.turn(self, choices: Int) -> Int {

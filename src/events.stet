@@ -64,6 +64,11 @@ pub fn Step.after(self, world: World) -> World {
   }
 }
 
+// The beat that makes the step's change. The other two change nothing.
+fn Step.deciding_beat(self) -> Part {
+  if self is :meet(trouble) and trouble.is_sudden() { :first } else { :third }
+}
+
 // From the largest to the smallest.
 pub type Event =
   | get_crown(Route)
@@ -74,7 +79,7 @@ pub type Event =
   | overcome(Trouble)  // getting the remedy, using it, and being done with it
   | borrow(Helper)     // asking, paying the price, and taking the loan
   | step(Step)
-  | beat(Step, Part)  // a third of a step, whose change is made by its last beat
+  | beat(Step, Part)  // a third of a step
 
 // The three acts meet at these two points.
 fn outside_lair(world: World) -> World {
@@ -93,6 +98,7 @@ pub fn Event.can_happen(self, world: World) -> Bool {
     :chapter(trial, milestone) => world.place == trial.helper.home and milestone.can_happen(world)
     :overcome(trouble) => world.faces(trouble) and world.can_get(trouble.remedy())
     :borrow(helper) => world.can_get(:tool_of(helper))
+    :beat(:meet(trouble), :second | :third) if trouble.is_sudden() => world.faces(trouble)
     :step(step) | :beat(step, _) => step.can_happen(world)
   }
 }
@@ -105,7 +111,7 @@ pub fn Event.after(self, world: World) -> World {
     :chapter(_, milestone) => milestone.after(world)
     :overcome(trouble) => world.with_trouble(trouble, false)
     :borrow(helper) => world.with_in_hand(:tool_of(helper), true)
-    :step(step) | :beat(step, :third) => step.after(world)
-    :beat(_, _) => world
+    :step(step) => step.after(world)
+    :beat(step, beat) => if beat == step.deciding_beat() { step.after(world) } else { world }
   }
 }

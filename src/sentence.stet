@@ -55,7 +55,7 @@ pub fn Sentence.parts(self) -> (Sentence, Sentence, Sentence) {
 fn Sentence.child(self, part: Part, event: Event, before: World) -> Sentence {
   proved require event.can_happen(before)
 
-  dice = @dice.for_part(part)
+  dice = if event == @event { @dice.again() } else { @dice.for_part(part) }
   wording = if event == @event or event is :beat(_, _) { @wording } else { dice }
   retellings = if event == @event { @retellings + 1 } else { 0 }
   Sentence { address: @address + [part], event, before, dice, wording, retellings }

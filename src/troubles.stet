@@ -1,5 +1,6 @@
 // What gets in her way, and what it takes to put each thing right.
 import ./helpers { Creature, Helper, Person }
+import ./snags { Snag }
 
 // The great obstacle of a chapter. It lies where its helper lives.
 pub table Trial       | helper: Person {
@@ -26,6 +27,7 @@ pub type Trouble =
   | trial(Trial)
   | chore(Person)           // what a person wants done in return for a loan
   | wish(Creature, Trifle)  // what a creature wants in return for one
+  | snag(Snag)
 
 // Things that belong to nobody. There's always another to be found, wherever she is.
 pub table Trifle | noun: Str {
@@ -34,6 +36,10 @@ pub table Trifle | noun: Str {
   hazelnut       | "hazelnut"
   ribbon         | "scrap of ribbon"
   pin            | "pin"
+  string         | "bit of string"
+  dock_leaf      | "dock leaf"
+  rag            | "rag"
+  mint           | "sprig of mint"
 }
 
 pub type Remedy = tool_of(Helper) | trifle(Trifle)
@@ -60,8 +66,12 @@ pub fn Trouble.remedy(self) -> Remedy {
     :trial(trial) => :tool_of(:person(trial.helper))
     :chore(person) => chore_remedy(person)
     :wish(_, trifle) => :trifle(trifle)
+    :snag(snag) => snag.remedy
   }
 }
+
+// A sudden trouble is upon her from its first beat, so it can't strike again while it's being told.
+pub fn Trouble.is_sudden(self) -> Bool { self is :snag(_) }
 
 pub table chore_remedy(person: Person) -> Remedy {
   :eel_catcher => :tool_of(:creature(:spider))

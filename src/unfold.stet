@@ -4,6 +4,7 @@ import ./dice { Dice }
 import ./events { Event, Step }
 import ./gestures { Manner }
 import ./places { defenses }
+import ./snags
 import ./troubles { Trouble, prices }
 import ./world { World }
 
@@ -58,7 +59,15 @@ pub fn unfold(event: Event, world: World, dice: Dice) -> Parts {
       set_back(loan, price)
     }
     :step(step) => (:beat(step, :first), :beat(step, :second), :beat(step, :third))
-    :beat(step, beat) => slow_down(event, manner(step, beat), dice)
+    :beat(step, beat) => {
+      doing = manner(step, beat, dice)
+      others = snags.hindering(doing).filter(snag => step != :meet(snag))
+      if choose_trouble(others, world, dice) is some(snag) and not dice.one_in(3) {
+        set_back(event, snag)
+      } else {
+        slow_down(event, doing, dice)
+      }
+    }
   }
 }
 
@@ -83,12 +92,18 @@ fn slow_down(event: Event, manner: Manner, dice: Dice) -> Parts {
   (:step(:pause(before)), event, :step(:pause(after)))
 }
 
-table manner(step: Step, beat: Part) -> Manner {
-  :reach(:walk(_, _))            | _             => :moving
-  :reach(:take_crown)            | :first        => :moving
-  :reach(:take_crown)            | _             => :handling
-  :meet(:chore(_) | :wish(_, _)) | :second       => :speaking
-  :remedy(_) or :find(_) or :part_with(_, _) | _ => :handling
-  :take_loan(_) or :give_back(_) | :third        => :handling
-  _                              | _             => :watching
+fn manner(step: Step, beat: Part, dice: Dice) -> Manner {
+  match step {
+    :reach(:walk(_, _)) => :moving
+    :reach(:take_crown) => if beat == :first { :moving } else { :handling }
+    :reach(:be_crowned) => :watching
+    :meet(trouble) => if trouble is :chore(_) | :wish(_, _) and beat == :second {
+      :speaking
+    } else {
+      :watching
+    }
+    :remedy(_) | :part_with(_, _) => :handling
+    :take_loan(_) | :give_back(_) | :find(_) => if beat == :third { :handling } else { :watching }
+    :pause(gesture) => gesture.leads_to else dice.pick(Manner.all)
+  }
 }

@@ -25,3 +25,14 @@ test "a chapter's tool is out on loan only while the trial is being overcome" {
   expect not Event.step(:reach(:walk(:mill, :wood))).can_happen(use.after(lent))
   expect give_back.after(use.after(lent)) == World.beginning(:giant)
 }
+
+test "when every remedy is spoken for, a beat and a loan still open, with no new trouble" (
+  count: u64,
+) {
+  var world = World.beginning(:giant)
+  for snag in snags.Snag.all { world = world.with_trouble(:snag(snag), true) }
+  for wish in prices(:creature(:ant)) { world = world.with_trouble(wish, true) }
+
+  event = each(Event.beat(:pause(:hum), :first), Event.borrow(:creature(:ant)))
+  expect unfold(event, world, Dice.new(count)) is (:step(:pause(_)), _, :step(:pause(_)))
+}

@@ -4,6 +4,7 @@ import ../troubles { Trouble }
 import ../world { World }
 import ./chores
 import ./scripts { Script }
+import ./setbacks
 import ./trials
 import ./trifles
 
@@ -12,5 +13,6 @@ pub fn script(trouble: Trouble, world: World, dice: Dice) -> Script {
     :trial(trial) => trials.script(trial, world.keeper)
     :chore(person) => chores.script(person, dice)
     :wish(creature, trifle) => trifles.wish(creature, trifle, dice)
+    :snag(snag) => setbacks.snag_script(snag, dice)
   }
 }

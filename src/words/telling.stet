@@ -15,12 +15,19 @@ const heroine = "the miller's daughter"
 // These pick up an event again after something has come before it.
 const resumptions = ["then", "and so", "after that,", "at last", "presently"]
 
+// These bring in a setback.
+const interruptions = ["just then", "as luck would have it,", "at that moment", "of all things,"]
+
 pub fn tell(sentence: Sentence) -> Text {
   words = clause(sentence)
 
   // However deep the tale's first sentence is, it has to say who "she" is.
   if sentence.address.all(part => part == :first) and not words.contains(heroine) {
     return "This is a tale of {heroine}, and it began when {words}."
+  }
+
+  if sentence.event is :step(:meet(trouble)) and trouble.is_sudden() {
+    return punctuate("{sentence.wording.pick(interruptions)} {words}")
   }
 
   if sentence.retellings == 0 { return punctuate(words) }

@@ -103,6 +103,14 @@ table hiding_places(place: Place) -> [Str; 4] {
 pub fn part_with(trifle: Trifle, served: Trouble, dice: Dice) -> Wording {
   thing = "the {trifle.noun}"
   if served is :wish(creature, _) { return give(thing, creature.title, dice) }
+  if trifle is :rag | :mint {
+    return Wording(
+      "she threw away what was left of {thing}",
+      "she looked at what was left of {thing}",
+      "she decided that {thing} had done all that could be asked of it",
+      "she tossed {thing} over her left shoulder",
+    )
+  }
 
   Wording(
     "she made sure that {thing} would stay put, and left it there",
