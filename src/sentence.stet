@@ -45,7 +45,7 @@ pub fn Sentence.parts(self) -> (Sentence, Sentence, Sentence) {
   claim result.2.before == result.1.after()
   claim result.2.after() == @after()
 
-  events = unfold(@event, @before, @dice)
+  events = unfold(@event, @before, @dice, is_retold: @retellings > 0)
   first = @child(:first, events.0, @before)
   second = @child(:second, events.1, first.after())
   third = @child(:third, events.2, second.after())

@@ -1,7 +1,9 @@
-// The small setbacks that can hold up anything that she does, in any place.
+// The small setbacks, which can happen in any place.
 import ./gestures { Manner }
+import ./helpers { Helper }
 import ./troubles { Remedy, Trouble }
 
+// A snag happens to her, whatever she's doing.
 pub table Snag    | hinders: Manner | remedy: Remedy {
   stone_in_boot   | :moving         | :tool_of(:creature(:mole))
   broken_lace     | :moving         | :trifle(:string)
@@ -27,4 +29,24 @@ pub table Snag    | hinders: Manner | remedy: Remedy {
 
 pub fn hindering(manner: Manner) -> List<Trouble> {
   Snag.all.filter(snag => snag.hinders == manner).map(snag => Trouble.snag(snag))
+}
+
+pub type Handover = lending | returning
+
+// A hitch happens to a tool or its owner, just as the tool is about to change hands.
+pub table Hitch   | delays: Handover | remedy: Remedy {
+  tangled         | :lending         | :tool_of(:creature(:beetle))
+  dusty           | :lending         | :tool_of(:creature(:squirrel))
+  mislaid         | :lending         | :tool_of(:creature(:glow_worm))
+  caterpillar     | :lending         | :trifle(:dock_leaf)
+  second_thoughts | :lending         | :tool_of(:creature(:bee))
+  smeared         | :returning       | :trifle(:rag)
+  burrs           | :returning       | :tool_of(:creature(:hedgehog))
+  napping         | :returning       | :tool_of(:creature(:wren))
+  stuck_fast      | :returning       | :tool_of(:creature(:ant))
+  moping          | :returning       | :tool_of(:creature(:cricket))
+}
+
+pub fn delaying(handover: Handover, helper: Helper) -> List<Trouble> {
+  Hitch.all.filter(hitch => hitch.delays == handover).map(hitch => Trouble.hitch(hitch, helper))
 }

@@ -1,6 +1,6 @@
 // What gets in her way, and what it takes to put each thing right.
 import ./helpers { Creature, Helper, Person }
-import ./snags { Snag }
+import ./snags { Hitch, Snag }
 
 // The great obstacle of a chapter. It lies where its helper lives.
 pub table Trial       | helper: Person {
@@ -28,6 +28,7 @@ pub type Trouble =
   | chore(Person)           // what a person wants done in return for a loan
   | wish(Creature, Trifle)  // what a creature wants in return for one
   | snag(Snag)
+  | hitch(Hitch, Helper)
 
 // Things that belong to nobody. There's always another to be found, wherever she is.
 pub table Trifle | noun: Str {
@@ -67,11 +68,12 @@ pub fn Trouble.remedy(self) -> Remedy {
     :chore(person) => chore_remedy(person)
     :wish(_, trifle) => :trifle(trifle)
     :snag(snag) => snag.remedy
+    :hitch(hitch, _) => hitch.remedy
   }
 }
 
 // A sudden trouble is upon her from its first beat, so it can't strike again while it's being told.
-pub fn Trouble.is_sudden(self) -> Bool { self is :snag(_) }
+pub fn Trouble.is_sudden(self) -> Bool { self is :snag(_) | :hitch(_, _) }
 
 pub table chore_remedy(person: Person) -> Remedy {
   :eel_catcher => :tool_of(:creature(:spider))

@@ -21,7 +21,8 @@ pub spec fn fits(parts: Parts, whole: Event, world: World) -> Bool {
     and parts.2.after(third_world) == whole.after(world)
 }
 
-pub fn unfold(event: Event, world: World, dice: Dice) -> Parts {
+// `is_retold` says that the event has just been held up once already.
+pub fn unfold(event: Event, world: World, dice: Dice, is_retold: Bool = false) -> Parts {
   claim if event.can_happen(world) { fits(result, event, world) }
 
   keeper = world.keeper
@@ -58,7 +59,15 @@ pub fn unfold(event: Event, world: World, dice: Dice) -> Parts {
         choose_trouble(prices(helper), world, dice) else return slow_down(loan, :speaking, dice)
       set_back(loan, price)
     }
-    :step(step) => (:beat(step, :first), :beat(step, :second), :beat(step, :third))
+    :step(step) => {
+      if not is_retold
+          and choose_trouble(hitches(step), world, dice) is some(hitch)
+          and dice.one_in(2) {
+        return set_back(event, hitch)
+      }
+
+      (:beat(step, :first), :beat(step, :second), :beat(step, :third))
+    }
     :beat(step, beat) => {
       doing = manner(step, beat, dice)
       others = snags.hindering(doing).filter(snag => step != :meet(snag))
@@ -68,6 +77,14 @@ pub fn unfold(event: Event, world: World, dice: Dice) -> Parts {
         slow_down(event, doing, dice)
       }
     }
+  }
+}
+
+fn hitches(step: Step) -> List<Trouble> {
+  match step {
+    :take_loan(helper) => snags.delaying(:lending, helper)
+    :give_back(helper) => snags.delaying(:returning, helper)
+    else => []
   }
 }
 

@@ -36,3 +36,9 @@ test "when every remedy is spoken for, a beat and a loan still open, with no new
   event = each(Event.beat(:pause(:hum), :first), Event.borrow(:creature(:ant)))
   expect unfold(event, world, Dice.new(count)) is (:step(:pause(_)), _, :step(:pause(_)))
 }
+
+test "a loan that has had one hitch goes through" (count: u64) {
+  loan = Event.step(:take_loan(:person(:eel_catcher)))
+  parts = unfold(loan, World.beginning(:giant), Dice.new(count), is_retold: true)
+  expect parts is (:beat(_, _), :beat(_, _), :beat(_, _))
+}

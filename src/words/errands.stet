@@ -14,5 +14,6 @@ pub fn script(trouble: Trouble, world: World, dice: Dice) -> Script {
     :chore(person) => chores.script(person, dice)
     :wish(creature, trifle) => trifles.wish(creature, trifle, dice)
     :snag(snag) => setbacks.snag_script(snag, dice)
+    :hitch(hitch, helper) => setbacks.hitch_script(hitch, helper, dice)
   }
 }

@@ -21,7 +21,7 @@ pub fn lend(helper: Helper, dice: Dice) -> Wording {
   dice.pick([
     Wording(
       "{owner} lent her {tool}",
-      "{owner} went to get {tool}",
+      "{owner} gave {tool} a fond look",
       "{owner} showed her which way up to hold {tool}",
       "she took {tool}, and promised to bring it back",
     ),
@@ -38,9 +38,9 @@ pub fn lend(helper: Helper, dice: Dice) -> Wording {
       "{owner} let go of {tool}, a little at a time",
     ),
     Wording(
-      "{owner} brought out {tool}, and told her to mind how she used it",
-      "{owner} rummaged about, muttering",
-      "{owner} came up with {tool}, and a list of things not to do with it",
+      "{owner} parted with {tool}, and told her to mind how she used it",
+      "{owner} thought of all that could happen to {tool}",
+      "{owner} gave her a list of things not to do with {tool}",
       "she agreed to everything, and took {tool}",
     ),
   ])

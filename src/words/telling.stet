@@ -26,10 +26,11 @@ pub fn tell(sentence: Sentence) -> Text {
     return "This is a tale of {heroine}, and it began when {words}."
   }
 
-  if sentence.event is :step(:meet(trouble)) and trouble.is_sudden() {
+  if sentence.event is :step(:meet(:snag(_))) {
     return punctuate("{sentence.wording.pick(interruptions)} {words}")
   }
 
+  if sentence.event is :step(:meet(:hitch(_, _))) { return punctuate("but {words}") }
   if sentence.retellings == 0 { return punctuate(words) }
 
   // Each retelling takes the next one, so that no part reads the same as its whole.
