@@ -12,14 +12,14 @@ pub type Sentence {
   pub readonly address: Address,
   pub readonly event: Event,
   pub readonly before: World,
-  dice: Dice,
+  pub readonly dice: Dice,
 
   // This chooses the words. It's handed down for as long as the same step is being told, so that a
   // step's beats agree with it.
   pub readonly wording: Dice,
 
-  // How many of the passages just around this sentence are about the very same event.
-  pub readonly retellings: Int,
+  // The passage just around this sentence is about the very same event.
+  pub readonly is_retold: Bool,
 }
   claim @event.can_happen(@before)
 
@@ -36,7 +36,7 @@ pub fn whole_tale(seed: Int) -> Sentence {
   route = Route { first: lands[0], second: lands[1], homeward: lands[2] }
   dice = Dice.new(rng.next())
   before = World.beginning(keeper)
-  Sentence { address: [], event: :get_crown(route), before, dice, wording: dice, retellings: 0 }
+  Sentence { address: [], event: :get_crown(route), before, dice, wording: dice, is_retold: false }
 }
 
 pub fn Sentence.parts(self) -> (Sentence, Sentence, Sentence) {
@@ -45,7 +45,7 @@ pub fn Sentence.parts(self) -> (Sentence, Sentence, Sentence) {
   claim result.2.before == result.1.after()
   claim result.2.after() == @after()
 
-  events = unfold(@event, @before, @dice, is_retold: @retellings > 0)
+  events = unfold(@event, @before, @dice, @is_retold)
   first = @child(:first, events.0, @before)
   second = @child(:second, events.1, first.after())
   third = @child(:third, events.2, second.after())
@@ -55,10 +55,10 @@ pub fn Sentence.parts(self) -> (Sentence, Sentence, Sentence) {
 fn Sentence.child(self, part: Part, event: Event, before: World) -> Sentence {
   proved require event.can_happen(before)
 
-  dice = if event == @event { @dice.again() } else { @dice.for_part(part) }
-  wording = if event == @event or event is :beat(_, _) { @wording } else { dice }
-  retellings = if event == @event { @retellings + 1 } else { 0 }
-  Sentence { address: @address + [part], event, before, dice, wording, retellings }
+  is_retold = event == @event
+  dice = if is_retold { @dice.again() } else { @dice.for_part(part) }
+  wording = if is_retold or event is :beat(_, _) { @wording } else { dice }
+  Sentence { address: @address + [part], event, before, dice, wording, is_retold }
 }
 
 pub fn Sentence.part(self, part: Part) -> Sentence {

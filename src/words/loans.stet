@@ -63,7 +63,7 @@ pub fn give_back(helper: Helper, dice: Dice) -> Wording {
       "{owner} took {tool} back, and wished her luck",
     ),
     Wording(
-      "she would have liked to keep {tool}, but she took it back to {owner}",
+      "she took {tool} back to {owner}, though she would have liked to keep it",
       "she thought how handy {tool} would be to keep",
       "she thought how {owner} would feel without {tool}",
       "she gave {tool} back quickly, before she could think anything else",

@@ -12,8 +12,9 @@ import ./wording { Wording }
 
 const heroine = "the miller's daughter"
 
-// These pick up an event again after something has come before it.
-const resumptions = ["then", "and so", "after that,", "at last", "presently"]
+// These pick up an event again after something has come before it. Each retelling gets a different
+// one from the last, so that no part reads the same as its whole.
+const resumptions = ["then", "a moment later", "after that,", "at last", "presently"]
 
 // These bring in a setback.
 const interruptions = ["just then", "as luck would have it,", "at that moment", "of all things,"]
@@ -26,16 +27,12 @@ pub fn tell(sentence: Sentence) -> Text {
     return "This is a tale of {heroine}, and it began when {words}."
   }
 
-  if sentence.event is :step(:meet(:snag(_))) {
-    return punctuate("{sentence.wording.pick(interruptions)} {words}")
+  match sentence.event {
+    :step(:meet(:snag(_))) => punctuate("{sentence.dice.pick(interruptions)} {words}")
+    :step(:meet(:hitch(_, _))) => punctuate("but {words}")
+    _ if sentence.is_retold => punctuate("{sentence.dice.pick(resumptions)} {words}")
+    else => punctuate(words)
   }
-
-  if sentence.event is :step(:meet(:hitch(_, _))) { return punctuate("but {words}") }
-  if sentence.retellings == 0 { return punctuate(words) }
-
-  // Each retelling takes the next one, so that no part reads the same as its whole.
-  resumption = (sentence.wording.turn(resumptions.size) + sentence.retellings) % resumptions.size
-  punctuate("{resumptions[resumption]} {words}")
 }
 
 pub fn punctuate(words: Str) -> Text { "{words[..1].upper_ascii()}{words[1..]}." }
