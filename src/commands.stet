@@ -1,7 +1,15 @@
 // What a reader can type.
 import ./address { Address, Part }
 
-pub type Command = open(Address) | fold(Address) | list | print | help | quit | nothing
+pub type Command =
+  | open(Address)
+  | fold(Address)
+  | facts(Address)
+  | list
+  | print
+  | help
+  | quit
+  | nothing
 
 pub type Mistake = unknown_command | bad_address
 
@@ -9,11 +17,13 @@ pub const help = """
   2.1        ask how: open sentence 2.1 into three (so do 21 and "open 2.1")
   .3         open the third part of the passage that you opened last
   fold 2.1   fold a passage back into its sentence
+  facts 2.1  show what must be true before and after a passage
   list       show the tale as it stands, with each sentence's number
   print      print the tale as it stands, as prose
   help       show this list
   quit       leave
-  Sentence 0 is the whole tale. With no number, fold means the last passage.
+  Sentence 0 is the whole tale. With no number, fold and facts mean the passage
+  that you opened last.
   """
 
 // `last` is the passage that the reader opened last.
@@ -25,6 +35,8 @@ pub fn parse(line: Str, last: [Part]) -> Command {
     ["open" | "how"] => fail Mistake.bad_address
     ["fold", word] => :fold(parse_address(word, last))
     ["fold"] => :fold(copy last)
+    ["facts", word] => :facts(parse_address(word, last))
+    ["facts"] => :facts(copy last)
     ["list"] => :list
     ["print"] => :print
     ["help" | "?"] => :help

@@ -2,6 +2,7 @@
 import unicode/wrapping
 import ./address { Part }
 import ./sentence { Sentence }
+import ./words/facts { facts }
 import ./words/telling { tell }
 
 const width = 78
@@ -27,6 +28,12 @@ pub fn labeled(label: Str, text: Str) -> List<Text> {
 
 pub fn numbered(sentence: Sentence, indent: Str = "") -> List<Text> {
   labeled("{indent}{address.format(sentence.address)}  ", tell(sentence))
+}
+
+pub fn before_and_after(sentence: Sentence) -> List<Text> {
+  numbered(sentence)
+    + labeled("  Before: ", facts(sentence.before).join(" "))
+    + labeled("  After:  ", facts(sentence.after()).join(" "))
 }
 
 // The sentences as running prose, with a blank line between paragraphs.

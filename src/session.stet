@@ -18,6 +18,7 @@ pub fn Session.reply(edit self, line: Str) -> List<Text>? {
   match command {
     :open(address) => @open(address)
     :fold(address) => @fold(address)
+    :facts(address) => page.before_and_after(@tale.sentence_at(address))
     :list => @list()
     :print => page.prose(@tale.sentences())
     :help => commands.help.lines().map(row => "{row}")

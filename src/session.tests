@@ -26,3 +26,15 @@ test "no line stops the session by accident" (line: Text) {
   var session = Session.new(1)
   expect (session.reply(line) is none) == (line.trim().lower_ascii() is "quit" | "q")
 }
+
+test "facts show a loan being made, and open nothing" {
+  expect last_reply(["facts 1.2.2.1"]) == [
+    "1.2.2.1  She got the loan of a billhook from the woodcutter.",
+    "  Before: She is in the Thornwood. The wizard has the crown. She has yet to",
+    "          deal with the hedge of thorns. She has nothing on loan.",
+    "  After:  She is in the Thornwood. The wizard has the crown. She has yet to",
+    "          deal with the hedge of thorns. She has the woodcutter's billhook on",
+    "          loan.",
+  ]
+  expect last_reply(["facts 1.2.2.1", "list"]) == last_reply(["list"])
+}

@@ -55,6 +55,14 @@ pub fn Remedy.index(self) -> Int {
   }
 }
 
+pub fn all_remedies() -> List<Remedy> {
+  Person.all.map(person => Remedy.tool_of(:person(person)))
+    + Creature.all.map(creature => Remedy.tool_of(:creature(creature)))
+    + Trifle.all.map(trifle => Remedy.trifle(trifle))
+}
+
+expect all_remedies().map(remedy => remedy.index()) == List.filled_by(remedy_count, index => index)
+
 pub fn Remedy.noun(self) -> Str {
   match self {
     :tool_of(helper) => helper.tool()

@@ -3,7 +3,7 @@
 set -eu
 
 # Prints what follows the reply to the last "help".
-last_reply() { "$PROGRAM" | awk '/^Sentence 0 is/ { text = ""; next } { text = text $0 "\n" } END { printf "%s", text }'; }
+last_reply() { "$PROGRAM" | awk '/^that you opened last/ { text = ""; next } { text = text $0 "\n" } END { printf "%s", text }'; }
 
 # The order of opening makes no difference.
 printf '1.2.3\n3\n2.2.2.2\nhelp\nprint\n' | last_reply > forward

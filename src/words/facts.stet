@@ -1,0 +1,99 @@
+// Says what is true at one point in the tale.
+import ../helpers { Helper }
+import ../snags { Hitch, Snag }
+import ../troubles { Remedy, Trial, Trouble, all_remedies }
+import ../world { World }
+import ./telling { punctuate }
+import ./wording { with_article }
+
+pub fn facts(world: World) -> List<Text> {
+  whereabouts = "she is {world.place.preposition} {world.place.title}"
+  crown: Text = match world.crown {
+    :stolen => "{world.keeper.title} has the crown"
+    :carried => "she is carrying the crown"
+    :worn => "she is wearing the crown"
+  }
+
+  troubles = all_remedies().filter_map(remedy => world.trouble_needing(remedy)).map(outstanding)
+  held = all_remedies().filter(remedy => world.holds(remedy))
+  var clauses = [whereabouts, crown] + troubles + held.map(holding)
+  if not held.any(remedy => remedy is :tool_of(_)) { clauses.push("she has nothing on loan") }
+  clauses.map(clause => punctuate(clause))
+}
+
+fn holding(remedy: Remedy) -> Text {
+  match remedy {
+    :tool_of(helper) => "she has {helper.title()}'s {helper.tool()} on loan"
+    :trifle(trifle) => "she has {with_article(trifle.noun)}"
+  }
+}
+
+fn outstanding(trouble: Trouble) -> Text {
+  match trouble {
+    :trial(trial) => "she has yet to deal with {trial_name(trial)}"
+    :chore(person) => "{person.title} is waiting for a favor"
+    :wish(creature, trifle) => "{creature.title} wants {with_article(trifle.noun)}"
+    :snag(snag) => "she is troubled by {snag_name(snag)}"
+    :hitch(hitch, helper) => hitch_fact(hitch, helper)
+  }
+}
+
+table trial_name(trial: Trial) -> Str {
+  :jammed_wheel        => "the jammed mill wheel"
+  :thorns              => "the hedge of thorns"
+  :broken_bridge       => "the broken bridge"
+  :fog                 => "the fog"
+  :snowdrift           => "the snow"
+  :black_hound         => "the black hound"
+  :high_latch          => "the giant's latch"
+  :wakeful_giant       => "the wakeful giant"
+  :giants_cat          => "the giant's cat"
+  :boulder             => "the boulder"
+  :sprawling_dragon    => "the dragon"
+  :fire                => "the fire"
+  :no_door             => "the lack of a door"
+  :frog_spell          => "the wizard"
+  :broom               => "the wizard's broom"
+  :sleeping_watch      => "the sleeping watch"
+  :doubting_chancellor => "the chancellor"
+}
+
+table snag_name(snag: Snag) -> Str {
+  :stone_in_boot   => "a stone in her boot"
+  :broken_lace     => "a broken bootlace"
+  :torn_hem        => "a trailing hem"
+  :loose_heel      => "a loose heel"
+  :blister         => "a blister"
+  :hiccups         => "hiccups"
+  :runny_nose      => "a runny nose"
+  :blush           => "a blush"
+  :lost_voice      => "a dry throat"
+  :lost_nerve      => "a faint heart"
+  :splinter        => "a splinter"
+  :numb_fingers    => "numb fingers"
+  :flapping_cuff   => "a cuff with no button"
+  :trailing_apron  => "a loose apron"
+  :skinned_knuckle => "a skinned knuckle"
+  :hair_in_eyes    => "hair in her eyes"
+  :speck_in_eye    => "a speck"
+  :drowsiness      => "sleepiness"
+  :shadow          => "a shadow"
+  :cobweb          => "a cobweb"
+}
+
+fn hitch_fact(hitch: Hitch, helper: Helper) -> Text {
+  owner = helper.title()
+  tool = "the {helper.tool()}"
+  match hitch {
+    :tangled => "{tool} is tangled in twine"
+    :dusty => "{tool} is covered in dust"
+    :mislaid => "{owner} has mislaid {tool}"
+    :caterpillar => "there is a caterpillar on {tool}"
+    :second_thoughts => "{owner} is having second thoughts"
+    :smeared => "there is a smear on {tool}"
+    :burrs => "there are burrs on {tool}"
+    :napping => "{owner} is asleep"
+    :stuck_fast => "{tool} is stuck to her hand"
+    :moping => "{owner} is moping"
+  }
+}
