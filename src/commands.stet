@@ -3,6 +3,7 @@ import ./address { Address, Part }
 
 pub type Command =
   | open(Address)
+  | more(Address)
   | fold(Address)
   | facts(Address)
   | list
@@ -16,6 +17,7 @@ pub type Mistake = unknown_command | bad_address
 pub const help = """
   2.1        ask how: open sentence 2.1 into three (so do 21 and "open 2.1")
   .3         open the third part of the passage that you opened last
+  more       open every sentence once more ("more 2.1" for just that passage)
   fold 2.1   fold a passage back into its sentence
   facts 2.1  show what must be true before and after a passage
   list       show the tale as it stands, with each sentence's number
@@ -33,6 +35,8 @@ pub fn parse(line: Str, last: [Part]) -> Command {
     [] => :nothing
     ["open" | "how", word] => :open(parse_address(word, last))
     ["open" | "how"] => fail Mistake.bad_address
+    ["more", word] => :more(parse_address(word, last))
+    ["more"] => :more([])
     ["fold", word] => :fold(parse_address(word, last))
     ["fold"] => :fold(copy last)
     ["facts", word] => :facts(parse_address(word, last))

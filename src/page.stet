@@ -30,6 +30,10 @@ pub fn numbered(sentence: Sentence, indent: Str = "") -> List<Text> {
   labeled("{indent}{address.format(sentence.address)}  ", tell(sentence))
 }
 
+pub fn list(sentences: [Sentence]) -> List<Text> {
+  sentences.flat_map(sentence => numbered(sentence))
+}
+
 pub fn before_and_after(sentence: Sentence) -> List<Text> {
   numbered(sentence)
     + labeled("  Before: ", facts(sentence.before).join(" "))

@@ -9,7 +9,8 @@ pub type Session { tale: Tale, last_opened: Address }
 pub fn Session.new(seed: Int) -> Session { Session { tale: Tale.new(seed), last_opened: [] } }
 
 pub fn Session.greeting(self) -> List<Text> {
-  @list() + ["", "Type a sentence's number to ask how it happened, or \"help\" for more."]
+  page.list(@tale.sentences())
+    + ["", "Type a sentence's number to ask how it happened, or \"help\" for more."]
 }
 
 // Returns none if the reader wants to leave.
@@ -17,9 +18,10 @@ pub fn Session.reply(edit self, line: Str) -> List<Text>? {
   command = commands.parse(line, @last_opened) catch mistake { return [explain(mistake)] }
   match command {
     :open(address) => @open(address)
+    :more(address) => @more(address)
     :fold(address) => @fold(address)
     :facts(address) => page.before_and_after(@tale.sentence_at(address))
-    :list => @list()
+    :list => page.list(@tale.sentences())
     :print => page.prose(@tale.sentences())
     :help => commands.help.lines().map(row => "{row}")
     :nothing => List<Text>()
@@ -41,6 +43,12 @@ fn Session.open(edit self, address: [Part]) -> List<Text> {
   page.numbered(sentence) + [first, second, third].flat_map(part => page.numbered(part, "  "))
 }
 
+fn Session.more(edit self, address: [Part]) -> List<Text> {
+  @tale.deepen(address)
+  @last_opened = address
+  page.list(@tale.passage(address))
+}
+
 fn Session.fold(edit self, passage: [Part]) -> List<Text> {
   if not @tale.shape.is_open(passage) { return ["{address.format(passage)} isn't open."] }
 
@@ -49,8 +57,4 @@ fn Session.fold(edit self, passage: [Part]) -> List<Text> {
   // Step back out, so that folding again and again climbs to the top.
   @last_opened = passage.first_items(max(passage.size - 1, 0))
   page.numbered(@tale.sentence_at(passage))
-}
-
-fn Session.list(self) -> List<Text> {
-  @tale.sentences().flat_map(sentence => page.numbered(sentence))
 }

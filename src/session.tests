@@ -38,3 +38,9 @@ test "facts show a loan being made, and open nothing" {
   ]
   expect last_reply(["facts 1.2.2.1", "list"]) == last_reply(["list"])
 }
+
+test "more opens each sentence that shows, in the whole tale or in one passage" {
+  expect last_reply(["2", "more"]) == last_reply(["1", "3", "2.1", "2.2", "2.3", "list"])
+  expect labels(last_reply(["more 2.3"])) == ["2.3.1", "2.3.2", "2.3.3"]
+  expect last_reply(["2", "more 2", "list"]) == last_reply(["2.1", "2.2", "2.3", "list"])
+}

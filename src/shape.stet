@@ -45,6 +45,14 @@ pub fn Shape.folded_at(self, address: [Part]) -> Shape {
   @with_part(part, @part(part).folded_at(address[1..]))
 }
 
+// Opens every folded sentence in the passage by one level.
+pub fn Shape.deepened(self, address: [Part]) -> Shape {
+  if address is [part, ..] { return @with_part(part, @part(part).deepened(address[1..])) }
+
+  :unfolded(first, second, third) = self else return @opened([])
+  :unfolded(first.deepened([]), second.deepened([]), third.deepened([]))
+}
+
 pub proof fn order_of_opening_is_ignored(shape: Shape, a: [Part], b: [Part]) {
   claim shape.opened(a).opened(b) == shape.opened(b).opened(a)
 

@@ -23,6 +23,8 @@ pub fn Tale.fold(edit self, address: [Part]) {
   @shape = @shape.folded_at(address)
 }
 
+pub fn Tale.deepen(edit self, address: [Part]) { @shape = @shape.deepened(address) }
+
 // The sentence at an address, whether or not the reader has come to it.
 pub fn Tale.sentence_at(self, address: [Part]) -> Sentence { @whole.descendant(address) }
 
@@ -40,6 +42,13 @@ pub fn Tale.sentences(self) -> List<Sentence> {
   claim leads(result, World.beginning(@whole.before.keeper), World.ending(@whole.before.keeper))
 
   read_passage(@whole, @shape)
+}
+
+// The sentences that stand in the place of one passage.
+pub fn Tale.passage(self, address: [Part]) -> List<Sentence> {
+  var shape = @shape
+  for part in address { shape = shape.part(part) }
+  read_passage(@sentence_at(address), shape)
 }
 
 fn read_passage(sentence: Sentence, shape: Shape) -> List<Sentence> {
