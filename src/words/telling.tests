@@ -1,4 +1,5 @@
 import ../address { Address, Part }
+import ../helpers { Creature, Person }
 import ../sentence { whole_tale }
 
 fn expect_well_told(whole: Sentence) {
@@ -14,6 +15,7 @@ test "every passage on the way down opens into three new sentences" (seed: Int, 
   var sentence = whole_tale(seed)
   for part in address {
     expect_well_told(sentence)
+    expect_words_to_match(sentence)
     sentence = sentence.part(part)
   }
 }
@@ -34,4 +36,42 @@ fn leads_to(sentence: Sentence, words: Str, levels: Int) -> Bool {
 
 test "the tale goes down to the finding of a button" {
   expect leads_to(whole_tale(each(0..10)), "She found a button ", 8)
+}
+
+// The proofs are about events. This looks for words that say something else than their event does.
+fn expect_words_to_match(sentence: Sentence) {
+  text = tell(sentence).lower_ascii()
+  for person in Person.all {
+    if text.contains(person.title) { expect person.home == sentence.before.place }
+  }
+
+  match sentence.event {
+    :borrow(helper) | :step(:take_loan(helper) | :give_back(helper)) =>
+      expect text.contains(helper.title()) and text.contains(helper.tool())
+    :beat(:take_loan(helper) | :give_back(helper), :third) => expect text.contains(helper.tool())
+    :step(:find(trifle) | :part_with(trifle, _))
+      | :beat(:find(trifle) | :part_with(trifle, _), :third) => expect text.contains(trifle.noun)
+    :chapter(_, :walk(_, to)) | :step(:reach(:walk(_, to))) =>
+      expect text.contains(to.title.lower_ascii())
+    else => {}
+  }
+}
+
+// Checks every passage this many levels down, and notes who lent her anything.
+fn check_passages(sentence: Sentence, levels: Int, edit lenders: Set<Text>) {
+  expect_well_told(sentence)
+  expect_words_to_match(sentence)
+  if sentence.event is :borrow(helper) { lenders.add(helper.title()) }
+  if levels == 0 { return }
+
+  for part in Part.all {
+    check_passages(sentence.part(part), levels - 1, edit lenders)
+  }
+}
+
+test "the words match the events, in enough tales to meet every helper" {
+  set_time_limit(120s)
+  var lenders = Set<Text>()
+  for seed in 0..8 { check_passages(whole_tale(seed), 7, edit lenders) }
+  expect lenders.size == Person.all.size + Creature.all.size
 }
