@@ -9,8 +9,8 @@ const width = 78
 const shortest_paragraph = 3
 const longest_paragraph = 9
 
-// However long its label is, a sentence gets this much room.
-const narrowest_column = 40
+// A longer label gets a line to itself.
+const longest_label = 30
 
 fn wrap(text: Str, columns: Int) -> List<Text> {
   wrapping.at_spaces(text, F64(columns), word => F64(word.size))
@@ -18,7 +18,9 @@ fn wrap(text: Str, columns: Int) -> List<Text> {
 
 // The text, in a column to the right of its label.
 pub fn labeled(label: Str, text: Str) -> List<Text> {
-  var lines = wrap(text, max(width - label.size, narrowest_column))
+  if label.size > longest_label { return ["{label.trim_end()}"] + labeled("      ", text) }
+
+  var lines = wrap(text, width - label.size)
   for at, edit line in lines {
     line.insert(0, if at == 0 { label } else { " ".repeat(label.size) })
   }
@@ -72,3 +74,4 @@ fn seam_depth(address: [Part]) -> Int {
 }
 
 expect labeled("1  ", "word ".repeat(16)) == ["1  {"word ".repeat(15).trim()}", "   word"]
+expect labeled("{"1.".repeat(20)}1  ", "Deep.") == ["{"1.".repeat(20)}1", "      Deep."]
