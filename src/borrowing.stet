@@ -61,11 +61,8 @@ pub proof fn every_loan_is_back_in_time(tale: Tale, helper: Helper) {
   prove every sentence in sentences {
     (if needs_it_back(sentence.event, helper) { on_loan(sentence.before, helper) == 0 })
       and (if needs_it_in_hand(sentence.event, helper) { on_loan(sentence.before, helper) == 1 })
-  } by {
-    one_sentence(sentence, helper)
   }
 
-  count_matches_world(sentences, sentences.size - 1, helper)
   one_sentence(sentences[sentences.size - 1], helper)
 }
 
