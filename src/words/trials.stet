@@ -258,7 +258,7 @@ pub fn script(trial: Trial, keeper: Keeper) -> Script {
       ),
       solved: "she put a stop to the broom",
       remedied: Wording(
-        "she tripped the broom with the clothesline, and shut it in the cupboard",
+        "she used the clothesline to trip the broom, which she shut in the cupboard",
         "she stretched the clothesline across the floor, and called the broom a mop",
         "the broom charged, and went bristles over handle",
         "she bundled the broom into the cupboard, and turned the key",
