@@ -1,6 +1,10 @@
 // The English of one sentence mustn't contradict the English of another.
-import ../address { Address }
+import random
+import ../address { Address, Part }
+import ../places { Keeper, Land }
+import ../sentence { whole_tale }
 import ../tale { Tale }
+import ./reader { read_closely }
 import ./telling { tell }
 
 fn at(number: Str) -> Address {
@@ -14,7 +18,39 @@ fn passage(number: Str, levels: Int = 0, seed: Int = 1) -> Text {
   tale.passage(at(number)).map(tell).join(" ")
 }
 
+const seeds = [1, 2, 17]
+
+test "the seeds that are read closely have every thief and every land" {
+  var keepers = Set<Keeper>(), lands = Set<Land>()
+  for seed in seeds {
+    whole = whole_tale(seed)
+    keepers.add(whole.before.keeper)
+    if whole.event is :get_crown(route) {
+      lands.extend([route.first, route.second, route.homeward])
+    }
+  }
+
+  expect keepers.size == 3 and lands.size == 5
+}
+
+test "a reader finds no contradiction, wherever the digging leads" (seed: Int) {
+  set_time_limit(120s)
+
+  // Errands nest in the middle part, so that's where troubles pile up.
+  parts = [Part.first, :second, :second, :third]
+  var rng = random.new(seed)
+  for depth in [6, 12, 24, 48] {
+    read_closely(whole_tale(seed), List.filled_by(depth, _ => parts[rng.below(parts.size)]), 4)
+  }
+}
+
 test "she finds nothing in the wizard's study once she has fled from it" {
   expect passage("2.3.3.2").contains("banister")
   expect not passage("2.3.3.3.2.1.1.2.1").contains("inkwell")
+}
+
+test "whatever she finds on a journey is within her reach" {
+  set_time_limit(120s)
+  journey = each("1.1.3", "1.2.3", "1.3.3", "2.1.3", "2.3.3", "3.1.3", "3.2.3")
+  read_closely(whole_tale(each(seeds)), at(journey), 6)
 }

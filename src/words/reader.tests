@@ -1,0 +1,119 @@
+// A careful reader, who knows of her only what the English has said so far. It never looks at the
+// World or at the tables of words, so it catches words that the tracked facts don't bear out.
+import ../address { Part }
+import ../sentence { Sentence }
+import ./telling { tell }
+
+// Somewhere that the words can leave her, and what she can reach from there.
+data Scene { signs: List<Text>, landmarks: List<Text> }
+
+fn Scene.new(take signs: List<Text>, take landmarks: List<Text>) -> Scene {
+  Scene { signs, landmarks }
+}
+
+// She starts in the first.
+const scenes: List<Scene> = [
+  Scene(["loaf", "her father"], ["sack", "hen", "scoop", "cobbles"]),
+  Scene(["thornwood", "oaks", "trunks"], ["leaves", "stump", "toadstool", "nest"]),
+  Scene(["grey river"], ["pebbles", "mussel", "willow", "driftwood"]),
+  Scene(["onto the bridge"], ["knothole", "peg", "beam", "waterweed"]),
+  Scene(["she crossed"], ["cow parsley", "milestone", "stile", "hoofprint"]),
+  Scene(["marsh", "tussock", "reeds"], ["reeds", "heron's", "lily", "moss"]),
+  Scene(["high pass", "eagles", "cairn"], ["flat stone", "ice", "goat's", "icicle"]),
+  Scene(["gallows", "heather"], ["heather", "rabbit", "wool", "gorse"]),
+  Scene(["giant's door"], ["scraper", "thatch", "milk bottle", "huge footprint"]),
+  Scene(["doorsill", "doormat"], ["doorpost", "hinge", "doorstop", "mat"]),
+  Scene(["giant's hall", "under her arm", "table legs"], ["flagstones", "crumb", "thimble", "rug"]),
+  Scene(["dragon's cave", "speck of daylight"], ["scorched", "scale", "helmet", "loose stones"]),
+  Scene(["under the rock", "along a wall"], ["ledge", "stalagmite", "claw mark", "soot"]),
+  Scene(["dragon's den", "around her neck"], ["ashes", "goblet", "shield", "gauntlet"]),
+  Scene(["wizard's tower", "banister"], ["ivy", "flowerpot", "barrel", "nettles"]),
+  Scene(["stair", "round and up"], ["arrow slit", "tread", "candle", "mousehole"]),
+  Scene(["wizard's study", "her apron"], ["atlas", "teapot", "crocodile", "inkwell"]),
+  Scene(["city gate"], ["rut", "cabbage", "trough", "chink"]),
+  Scene(["the arch", "fell in behind her"], ["doorstep", "barrow", "pump", "window box"]),
+  Scene(["throne room"], ["carpet", "tapestry", "cushion", "potted palm"]),
+]
+
+// A sentence in small letters, with no stops, and a space on each side of every word.
+data Line { words: Text }
+
+fn Line.new(text: Str) -> Line {
+  Line { words: " {text.lower_ascii().replace(",", "").trim_suffix(".")} " }
+}
+
+fn Line.says_any(self, phrases: [Text]) -> Bool {
+  phrases.any(phrase => @words.contains(" {phrase} "))
+}
+
+// Where the last mention of any of the phrases starts.
+fn Line.last_mention(self, phrases: [Text]) -> Int? {
+  phrases
+    .filter_map(phrase => {
+      (before, some(_)) = @words.cut_last_text(" {phrase} ") else return none
+      Int(before.size)
+    })
+    .max()
+}
+
+// A sentence about a journey leaves her in the last scene that it names.
+fn Line.destination(self) -> Int {
+  named = List
+    .filled_by(scenes.size, at => at)
+    .filter_map(at => (try @last_mention(scenes[at].signs), at))
+  (_, scene) = named.max() else panic("the reader can't tell where this leaves her:{@words}")
+  scene
+}
+
+fn object_to(sentence: Sentence, reason: Str) {
+  panic("{address.format(sentence.address)} reads \"{tell(sentence)}\", but {reason}")
+}
+
+pub type Reader { scene: Int }
+
+pub fn Reader.new() -> Reader { Reader { scene: 0 } }
+
+fn Reader.after_sentence(self, sentence: Sentence) -> Reader {
+  line = Line(tell(sentence))
+  var next = self
+  match sentence.event {
+    :chapter(_, :walk(_, _)) | :step(:reach(:walk(_, _))) | :beat(:reach(:walk(_, _)), _) =>
+      next.scene = line.destination()
+    :step(:find(_)) | :beat(:find(_), _) => if not line.says_any(scenes[@scene].landmarks) {
+      object_to(sentence, "all that she can reach is {scenes[@scene].landmarks}")
+    }
+    else => {}
+  }
+
+  next
+}
+
+// Reads a passage both folded and open, and each of its parts likewise, for this many levels. That
+// stands for every uneven way of opening it so far.
+pub fn Reader.after_passage(self, sentence: Sentence, levels: Int) -> Reader {
+  folded = @after_sentence(sentence)
+  if levels == 0 { return folded }
+
+  (first, second, third) = sentence.parts()
+  var opened = self
+  for part in [first, second, third] { opened = opened.after_passage(part, levels - 1) }
+
+  // The tale and its three acts don't say just where they leave her.
+  if sentence.address.size > 1 { expect opened.scene == folded.scene }
+  opened
+}
+
+// Reads the tale as far as a passage, and then that passage for this many levels.
+pub fn read_closely(whole: Sentence, address: [Part], levels: Int) {
+  var reader = Reader(), sentence = whole
+  for part in address {
+    _ = reader.after_sentence(sentence)
+    for earlier in Part.all[..Int(part)] {
+      reader = reader.after_passage(sentence.part(earlier), 2)
+    }
+
+    sentence = sentence.part(part)
+  }
+
+  _ = reader.after_passage(sentence, levels)
+}
