@@ -2,7 +2,7 @@
 import ./address { Part }
 import ./gestures { Gesture }
 import ./helpers { Helper }
-import ./places { Place, Route }
+import ./places { Place, Route, waypoints }
 import ./troubles { Trial, Trifle, Trouble }
 import ./world { World }
 
@@ -64,7 +64,17 @@ pub fn Step.after(self, world: World) -> World {
   }
 }
 
-// The beat that makes the step's change. The other two change nothing.
+// Each beat of a journey is a shorter walk, which may leave her in the same place.
+fn leg(from: Place, to: Place, beat: Part) -> Milestone {
+  (near, far) = waypoints(from)
+  match beat {
+    :first => :walk(from, near)
+    :second => :walk(near, far)
+    :third => :walk(far, to)
+  }
+}
+
+// The beat that makes any other step's change. The other two change nothing.
 fn Step.deciding_beat(self) -> Part {
   if self is :meet(trouble) and trouble.is_sudden() { :first } else { :third }
 }
@@ -99,6 +109,7 @@ pub fn Event.can_happen(self, world: World) -> Bool {
     :overcome(trouble) => world.faces(trouble) and world.can_get(trouble.remedy())
     :borrow(helper) => world.can_get(:tool_of(helper))
     :beat(:meet(trouble), :second | :third) if trouble.is_sudden() => world.faces(trouble)
+    :beat(:reach(:walk(from, to)), beat) => leg(from, to, beat).can_happen(world)
     :step(step) | :beat(step, _) => step.can_happen(world)
   }
 }
@@ -112,6 +123,7 @@ pub fn Event.after(self, world: World) -> World {
     :overcome(trouble) => world.with_trouble(trouble, false)
     :borrow(helper) => world.with_in_hand(:tool_of(helper), true)
     :step(step) => step.after(world)
+    :beat(:reach(:walk(from, to)), beat) => leg(from, to, beat).after(world)
     :beat(step, beat) => if beat == step.deciding_beat() { step.after(world) } else { world }
   }
 }

@@ -16,6 +16,26 @@ pub table Place | title: Str                       | preposition: Str {
   wizards_study | "the wizard's study"             | "in"
   city_gate     | "the city gate"                  | "at"
   throne_room   | "the throne room"                | "in"
+
+  // She only passes through these, in the middle of a journey.
+  bridge        | "the mended bridge"              | "on"
+  far_bank      | "the far bank of the Grey River" | "on"
+  doorway       | "the giant's doorway"            | "in"
+  tunnel        | "the dragon's tunnel"            | "in"
+  stair         | "the wizard's winding stair"     | "on"
+  high_street   | "the high street"                | "in"
+}
+
+// Where she is after the first beat of the journey from a place, and after the second.
+pub table waypoints(from: Place) -> (Place, Place) {
+  :river         => (:bridge, :far_bank)
+  :giants_door   => (:doorway, :doorway)
+  :cave_mouth    => (:tunnel, :tunnel)
+  :dragons_den   => (:dragons_den, :cave_mouth)
+  :tower_foot    => (:stair, :stair)
+  :wizards_study => (:wizards_study, :tower_foot)
+  :city_gate     => (:high_street, :high_street)
+  else           => (from, from)
 }
 
 pub table Keeper | title: Str   | threshold: Place | lair: Place {

@@ -39,6 +39,16 @@ test "facts show a loan being made, and open nothing" {
   expect last_reply(["facts 1.2.2.1", "list"]) == last_reply(["list"])
 }
 
+test "facts follow her through the middle of a journey" {
+  expect last_reply(["facts 3.1.3.2"]) == [
+    "3.1.3.2  She crossed to the far bank, and every peg held.",
+    "  Before: She is on the mended bridge. She is carrying the crown. She has",
+    "          nothing on loan.",
+    "  After:  She is on the far bank of the Grey River. She is carrying the crown.",
+    "          She has nothing on loan.",
+  ]
+}
+
 test "more opens each sentence that shows, in the whole tale or in one passage" {
   expect last_reply(["2", "more"]) == last_reply(["1", "3", "2.1", "2.2", "2.3", "list"])
   expect labels(last_reply(["more 2.3"])) == ["2.3.1", "2.3.2", "2.3.3"]

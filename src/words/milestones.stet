@@ -20,7 +20,7 @@ pub fn wording(milestone: Milestone, keeper: Keeper) -> Wording {
   }
 }
 
-// The whole, and its first two beats. She is still in the place when they end.
+// The whole, and its first two beats. Each beat has to leave her where `places.waypoints` says.
 fn leaving(place: Place) -> (Str, Str, Str) {
   match place {
     :mill => (
@@ -36,7 +36,7 @@ fn leaving(place: Place) -> (Str, Str, Str) {
     :river => (
       "she crossed the Grey River with dry feet",
       "she stepped out onto the bridge",
-      "she crossed without once looking down at the water",
+      "she crossed to the far bank, and every peg held",
     )
     :marsh => (
       "she picked her way over the marsh",
@@ -71,7 +71,7 @@ fn leaving(place: Place) -> (Str, Str, Str) {
     :dragons_den => (
       "she crawled out with the crown around her neck",
       "she hung the crown around her neck, to have her hands free",
-      "she crawled toward a speck of daylight",
+      "she crawled toward a speck of daylight, and stood up at the mouth of the cave",
     )
     :tower_foot => (
       "she climbed the winding stair",
@@ -81,14 +81,16 @@ fn leaving(place: Place) -> (Str, Str, Str) {
     :wizards_study => (
       "she fled with the crown in her apron",
       "she bundled the crown into her apron",
-      "she swung a leg over the banister, and let go",
+      "she swung a leg over the banister, shot out of the tower door, and landed on her feet",
     )
     :city_gate => (
       "she made her way up through the city",
-      "she stepped in under the arch",
+      "she stepped in under the arch, and into the high street",
       "people saw what she was carrying, and fell in behind her",
     )
     :throne_room => panic("the tale ends in the throne room")
+    :bridge | :far_bank | :doorway | :tunnel | :stair | :high_street =>
+      panic("no journey starts from a waypoint")
   }
 }
 
@@ -108,6 +110,8 @@ fn arriving(place: Place) -> Str {
     :wizards_study => "she stepped into the wizard's study, which smelled of burnt toast"
     :city_gate => "she came over the last hill, and down to the city gate"
     :throne_room => "she walked into the throne room in her muddy boots"
+    :bridge | :far_bank | :doorway | :tunnel | :stair | :high_street =>
+      panic("no journey ends at a waypoint")
   }
 }
 

@@ -98,6 +98,12 @@ table hiding_places(place: Place) -> [Str; 4] {
   :wizards_study => ["under an atlas", "in a cold teapot", "inside the stuffed crocodile", "behind the inkwell"]
   :city_gate     => ["in a cart rut", "under a cabbage leaf", "behind the horse trough", "in a chink in the wall"]
   :throne_room   => ["under the carpet", "behind a tapestry", "down the side of a cushion", "in a potted palm"]
+  :bridge        => ["in a knothole", "behind a peg", "on the end of a beam", "in a tangle of waterweed"]
+  :far_bank      => ["in the cow parsley", "behind a milestone", "under a stile", "in a hoofprint"]
+  :doorway       => ["behind the doorpost", "under the bottom hinge", "behind the doorstop", "in the fringe of the mat"]
+  :tunnel        => ["on a warm ledge", "behind a stalagmite", "in a claw mark", "in a drift of soot"]
+  :stair         => ["in an arrow slit", "under a loose tread", "behind a candle end", "in a mousehole"]
+  :high_street   => ["on a doorstep", "under a pieman's barrow", "behind the pump", "in a window box"]
 }
 
 pub fn part_with(trifle: Trifle, served: Trouble, dice: Dice) -> Wording {
