@@ -54,3 +54,9 @@ test "whatever she finds on a journey is within her reach" {
   journey = each("1.1.3", "1.2.3", "1.3.3", "2.1.3", "2.3.3", "3.1.3", "3.2.3")
   read_closely(whole_tale(each(seeds)), at(journey), 6)
 }
+
+test "she finds nothing under the boot scraper while she is up the ladder" {
+  (_, some(gone_up)) = passage("2.1.2.2", 6, seed: 2).cut_text("top rung") else panic("no climb")
+  (aloft, some(_)) = gone_up.cut_text("slid down") else panic("she never came down")
+  expect aloft.count("boot scraper") == 0
+}
