@@ -33,6 +33,11 @@ test "the seeds that are read closely have every thief and every land" {
   expect keepers.size == 3 and lands.size == 5
 }
 
+test "a reader finds no contradiction in the first eight levels" {
+  set_time_limit(120s)
+  read_closely(whole_tale(each(seeds)), [], 8)
+}
+
 test "a reader finds no contradiction, wherever the digging leads" (seed: Int) {
   set_time_limit(120s)
 
@@ -59,4 +64,10 @@ test "she finds nothing under the boot scraper while she is up the ladder" {
   (_, some(gone_up)) = passage("2.1.2.2", 6, seed: 2).cut_text("top rung") else panic("no climb")
   (aloft, some(_)) = gone_up.cut_text("slid down") else panic("she never came down")
   expect aloft.count("boot scraper") == 0
+}
+
+test "while she is off the ground, she does nothing on it" {
+  set_time_limit(120s)
+  (seed, climb) = each((2, "2.1.2.2"), (17, "2.1.2.2"), (1, "2.2.3"))
+  read_closely(whole_tale(seed), at(climb), 6)
 }

@@ -35,6 +35,39 @@ const scenes: List<Scene> = [
   Scene(["throne room"], ["carpet", "tapestry", "cushion", "potted palm"]),
 ]
 
+// Something that the words put out of her power, until other words put it right.
+data Plight { name: Text, begins: List<Text>, ends: List<Text>, rules_out: List<Text> }
+
+const plights: List<Plight> = [
+  Plight {
+    name: "she is off her feet",
+    begins: [
+      "she climbed", "she went up", "she hung from", "she swung a leg", "she slid down into",
+      "she knelt", "she lay", "she crawled", "she sat", "armpits", "up to the knee",
+    ],
+
+    // The last four are climbs on foot, or sum up a climb from start to finish.
+    ends: [
+      "slid down to",
+      "climbed down",
+      "came down again",
+      "on her feet",
+      "stood up",
+      "got up",
+      "came back",
+      "out again",
+      "high pass",
+      "eagles",
+      "winding stair",
+      "heaved the latch open",
+    ],
+    rules_out: [
+      "found", "looked", "groped", "went to", "set", "trod", "stamped", "planted", "curtsy", "foot",
+      "feet",
+    ],
+  },
+]
+
 // A sentence in small letters, with no stops, and a space on each side of every word.
 data Line { words: Text }
 
@@ -69,9 +102,10 @@ fn object_to(sentence: Sentence, reason: Str) {
   panic("{address.format(sentence.address)} reads \"{tell(sentence)}\", but {reason}")
 }
 
-pub type Reader { scene: Int }
+// Scenes and plights are named by their positions.
+pub type Reader { scene: Int, plights: Set<Int> }
 
-pub fn Reader.new() -> Reader { Reader { scene: 0 } }
+pub fn Reader.new() -> Reader { Reader { scene: 0, plights: Set() } }
 
 fn Reader.after_sentence(self, sentence: Sentence) -> Reader {
   line = Line(tell(sentence))
@@ -83,6 +117,17 @@ fn Reader.after_sentence(self, sentence: Sentence) -> Reader {
       object_to(sentence, "all that she can reach is {scenes[@scene].landmarks}")
     }
     else => {}
+  }
+
+  for at, plight in plights {
+    if line.says_any(plight.begins) { next.plights.add(at) }
+    if not next.plights.has(at) { continue }
+
+    if line.says_any(plight.ends) {
+      next.plights.swap_remove(at)
+    } else if @plights.has(at) and line.says_any(plight.rules_out) {
+      object_to(sentence, plight.name)
+    }
   }
 
   next
@@ -100,7 +145,7 @@ pub fn Reader.after_passage(self, sentence: Sentence, levels: Int) -> Reader {
 
   // The tale and its three acts don't say just where they leave her.
   if sentence.address.size > 1 { expect opened.scene == folded.scene }
-  opened
+  Reader { scene: opened.scene, plights: opened.plights.union(folded.plights) }
 }
 
 // Reads the tale as far as a passage, and then that passage for this many levels.
