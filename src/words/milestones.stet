@@ -13,7 +13,7 @@ pub fn wording(milestone: Milestone, keeper: Keeper) -> Wording {
     :take_crown => taking_the_crown(keeper)
     :be_crowned => Wording(
       "the old king kept his word, and set the crown on her head",
-      "she knelt, and left two floury marks on the carpet",
+      "she knelt to the old king, and got up leaving two floury marks on the carpet",
       "the old king said that a promise was a promise",
       "the crown came down on her head, and the miller's daughter was queen",
     )
@@ -125,15 +125,15 @@ fn taking_the_crown(keeper: Keeper) -> Wording {
     )
     :dragon => Wording(
       "she picked the crown out of the hollow where the dragon had lain",
-      "she slid down into the warm hollow where the dragon had lain",
+      "she picked her way to the warm hollow where the dragon had lain",
       "she passed over rubies as big as turnips",
       "she picked up the crown, and nothing else",
     )
     :wizard => Wording(
       "she lifted the crown down from the wizard's shelf",
-      "she climbed a stack of spell books to the top shelf",
-      "she moved aside a jar of pickled thunder",
-      "she took the crown, and climbed down with it",
+      "she built a stack of spell books under the shelf, and the bottom one grumbled",
+      "she climbed the stack, and came down again with a jar of pickled thunder that was in the way",
+      "she went up once more, took the crown, and climbed down with it",
     )
   }
 }

@@ -46,7 +46,7 @@ const plights: List<Plight> = [
       "she knelt", "she lay", "she crawled", "she sat", "armpits", "up to the knee",
     ],
 
-    // The last four are climbs on foot, or sum up a climb from start to finish.
+    // The last three are a climb on foot, and words that sum up a whole journey or climb.
     ends: [
       "slid down to",
       "climbed down",
@@ -56,9 +56,8 @@ const plights: List<Plight> = [
       "got up",
       "came back",
       "out again",
-      "high pass",
       "eagles",
-      "winding stair",
+      "and came to",
       "heaved the latch open",
     ],
     rules_out: [

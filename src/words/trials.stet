@@ -49,7 +49,7 @@ pub fn script(trial: Trial, keeper: Keeper) -> Script {
       solved: "she got the mill wheel turning",
       remedied: Wording(
         "she hauled a drowned branch out of the wheel with the boathook",
-        "she lay on the bank, and felt about under the wheel with the boathook",
+        "she poked about under the wheel with the boathook, to the annoyance of a pike",
         "she hooked a drowned branch, and pulled until her ears sang",
         "the branch came loose, and the wheel groaned and began to turn",
       ),
@@ -80,8 +80,8 @@ pub fn script(trial: Trial, keeper: Keeper) -> Script {
       remedied: Wording(
         "she pegged the planks back on with the mallet",
         "she dragged the planks out of the rushes, and took up the mallet",
-        "she knelt on each plank to peg down the next",
-        "she knocked the last peg home, and came back to admire the bridge from the bank",
+        "she sorted the planks on the bank, and shook a crayfish out of the longest",
+        "she knelt on each plank to peg down the next, and came back to admire the bridge",
       ),
     }
     :fog => Script {
@@ -89,7 +89,7 @@ pub fn script(trial: Trial, keeper: Keeper) -> Script {
         "a fog came down, so thick that she could not tell path from pool",
         "a white thread of mist crept out of the reeds",
         "the fog thickened until she lost sight of her own boots",
-        "she took one step on trust, and went in up to the knee",
+        "she took one step on trust, went in up to the knee, and squelched out again",
       ),
       solved: "she got rid of the fog",
       remedied: Wording(
@@ -104,7 +104,7 @@ pub fn script(trial: Trial, keeper: Keeper) -> Script {
         "a snowslide had stopped up the pass from wall to wall",
         "something grumbled, high up on the mountain",
         "half a winter's snow came down across the road",
-        "she tried to climb over the snow, and sank to the armpits",
+        "she tried to climb over the snow, sank to the armpits, and floundered out again",
       ),
       solved: "she cleared a road through the snow",
       remedied: Wording(
@@ -140,8 +140,8 @@ pub fn script(trial: Trial, keeper: Keeper) -> Script {
       remedied: Wording(
         "she went up the ladder, and heaved the latch open",
         "she walked the ladder upright against the door",
-        "she climbed to the top rung, and put her shoulder under the latch",
-        "the latch clanked up, and she slid down to find the door ajar",
+        "she gave the ladder a good shake, and the crow left the latch in a huff",
+        "she climbed to the top rung, shouldered the latch up, and slid down to find the door ajar",
       ),
     }
     :wakeful_giant => Script {
@@ -185,7 +185,7 @@ pub fn script(trial: Trial, keeper: Keeper) -> Script {
       remedied: Wording(
         "she tipped the boulder down the hill with the crowbar",
         "she worked the tip of the crowbar under the boulder",
-        "she hung from the end of the crowbar with both feet off the ground",
+        "she hung from the end of the crowbar until it dipped, and set her back on her feet",
         "the boulder leaned, thought about it, and went bounding down the hill",
       ),
     }
