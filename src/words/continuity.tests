@@ -71,3 +71,14 @@ test "while she is off the ground, she does nothing on it" {
   (seed, climb) = each((2, "2.1.2.2"), (17, "2.1.2.2"), (1, "2.2.3"))
   read_closely(whole_tale(seed), at(climb), 6)
 }
+
+test "she asks for no fan while she is blushing too hard to speak" {
+  expect passage("1.2.2.1.1.2.1").contains("blushed too hard to speak")
+  expect not passage("1.2.2.1.1.2.2.1.1.2").contains("She asked")
+}
+
+test "she says nothing and persuades nobody with a voice that only croaks" {
+  expect passage("1.3.2.1.1.2.1.2").contains("came out as a croak")
+  expect not passage("1.3.2.1.1.2.1.3").contains("She said")
+  expect not passage("1.3.2.1.1.2.2.1").contains("She persuaded")
+}
