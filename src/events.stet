@@ -41,13 +41,15 @@ pub type Step =
 pub fn Step.can_happen(self, world: World) -> Bool {
   match self {
     :reach(milestone) => milestone.can_happen(world)
-    :meet(trouble) => world.trouble_needing(trouble.remedy()) is none
-    :remedy(trouble) => world.faces(trouble) and world.holds(trouble.remedy())
+    :meet(trouble) =>
+      world.trouble_needing(trouble.remedy()) is none and world.allows(trouble.needs())
+    :remedy(trouble) =>
+      world.faces(trouble) and world.holds(trouble.remedy()) and world.is_fit_for(trouble)
     :take_loan(helper) => world.can_get(:tool_of(helper))
     :give_back(helper) => world.holds(:tool_of(helper)) and helper.is_found_at(world.place)
     :find(trifle) => world.can_get(:trifle(trifle))
     :part_with(trifle, _) => world.holds(:trifle(trifle))
-    :pause(_) => true
+    :pause(gesture) => world.allows(gesture.needs)
   }
 }
 
@@ -106,7 +108,8 @@ pub fn Event.can_happen(self, world: World) -> Bool {
     :win_crown(_) => world == outside_lair(world)
     :bring_crown_home(route) => world == clear_of_lair(world, route)
     :chapter(trial, milestone) => world.place == trial.helper.home and milestone.can_happen(world)
-    :overcome(trouble) => world.faces(trouble) and world.can_get(trouble.remedy())
+    :overcome(trouble) =>
+      world.faces(trouble) and world.can_get(trouble.remedy()) and world.is_fit_for(trouble)
     :borrow(helper) => world.can_get(:tool_of(helper))
     :beat(:meet(trouble), :second | :third) if trouble.is_sudden() => world.faces(trouble)
     :beat(:reach(:walk(from, to)), beat) => leg(from, to, beat).can_happen(world)

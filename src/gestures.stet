@@ -1,33 +1,34 @@
 // The small things that she does on either side of something else. They change nothing.
+import ./powers { Power }
 
 // What kind of thing she's doing, which decides what suits the moment.
 pub type Manner = moving | speaking | handling | watching
 
 // Each gesture leads up to a manner of doing things, or if it has none, follows anything.
-pub table Gesture | leads_to: Manner? {
-  gather_skirts   | :moving
-  mind_feet       | :moving
-  square_up       | :moving
-  stamp_boots     | :moving
-  clear_throat    | :speaking
-  choose_words    | :speaking
-  mind_manners    | :speaking
-  smooth_apron    | :speaking
-  flex_fingers    | :handling
-  wipe_palms      | :handling
-  plant_feet      | :handling
-  recall_father   | :handling
-  hold_still      | :watching
-  listen          | :watching
-  look_about      | :watching
-  count_to_three  | :watching
-  breathe_out     | none
-  nod             | none
-  tuck_hair       | none
-  store_up        | none
-  hum             | none
-  recall_saying   | none
-  wish_for_luck   | none
+pub table Gesture | leads_to: Manner? | needs: [Power] {
+  gather_skirts   | :moving           | []
+  mind_feet       | :moving           | []
+  square_up       | :moving           | []
+  stamp_boots     | :moving           | []
+  clear_throat    | :speaking         | [:speak]
+  choose_words    | :speaking         | [:speak]
+  mind_manners    | :speaking         | []
+  smooth_apron    | :speaking         | []
+  flex_fingers    | :handling         | []
+  wipe_palms      | :handling         | []
+  plant_feet      | :handling         | []
+  recall_father   | :handling         | []
+  hold_still      | :watching         | []
+  listen          | :watching         | []
+  look_about      | :watching         | []
+  count_to_three  | :watching         | [:speak]
+  breathe_out     | none              | []
+  nod             | none              | []
+  tuck_hair       | none              | []
+  store_up        | none              | []
+  hum             | none              | [:speak]
+  recall_saying   | none              | []
+  wish_for_luck   | none              | []
 }
 
 pub fn leading_to(manner: Manner) -> List<Gesture> {

@@ -1,30 +1,31 @@
 // The small setbacks, which can happen in any place.
 import ./gestures { Manner }
 import ./helpers { Helper }
+import ./powers { Power }
 import ./troubles { Remedy, Trouble }
 
 // A snag happens to her, whatever she's doing.
-pub table Snag    | hinders: Manner | remedy: Remedy {
-  stone_in_boot   | :moving         | :tool_of(:creature(:mole))
-  broken_lace     | :moving         | :trifle(:string)
-  torn_hem        | :moving         | :tool_of(:creature(:field_mouse))
-  loose_heel      | :moving         | :tool_of(:creature(:woodpecker))
-  blister         | :moving         | :trifle(:dock_leaf)
-  hiccups         | :speaking       | :tool_of(:creature(:toad))
-  runny_nose      | :speaking       | :trifle(:rag)
-  blush           | :speaking       | :tool_of(:creature(:moth))
-  lost_voice      | :speaking       | :tool_of(:creature(:bee))
-  lost_nerve      | :speaking       | :tool_of(:creature(:cricket))
-  splinter        | :handling       | :tool_of(:creature(:beetle))
-  numb_fingers    | :handling       | :tool_of(:creature(:dormouse))
-  flapping_cuff   | :handling       | :trifle(:button)
-  trailing_apron  | :handling       | :trifle(:pin)
-  skinned_knuckle | :handling       | :tool_of(:creature(:snail))
-  hair_in_eyes    | :watching       | :tool_of(:creature(:hedgehog))
-  speck_in_eye    | :watching       | :tool_of(:creature(:wren))
-  drowsiness      | :watching       | :trifle(:mint)
-  shadow          | :watching       | :tool_of(:creature(:glow_worm))
-  cobweb          | :watching       | :tool_of(:creature(:squirrel))
+pub table Snag    | hinders: Manner | remedy: Remedy                    | needs: [Power] {
+  stone_in_boot   | :moving         | :tool_of(:creature(:mole))        | []
+  broken_lace     | :moving         | :trifle(:string)                  | []
+  torn_hem        | :moving         | :tool_of(:creature(:field_mouse)) | []
+  loose_heel      | :moving         | :tool_of(:creature(:woodpecker))  | []
+  blister         | :moving         | :trifle(:dock_leaf)               | []
+  hiccups         | :speaking       | :tool_of(:creature(:toad))        | []
+  runny_nose      | :speaking       | :trifle(:rag)                     | []
+  blush           | :speaking       | :tool_of(:creature(:moth))        | []
+  lost_voice      | :speaking       | :tool_of(:creature(:bee))         | [:speak]
+  lost_nerve      | :speaking       | :tool_of(:creature(:cricket))     | []
+  splinter        | :handling       | :tool_of(:creature(:beetle))      | []
+  numb_fingers    | :handling       | :tool_of(:creature(:dormouse))    | []
+  flapping_cuff   | :handling       | :trifle(:button)                  | []
+  trailing_apron  | :handling       | :trifle(:pin)                     | []
+  skinned_knuckle | :handling       | :tool_of(:creature(:snail))       | []
+  hair_in_eyes    | :watching       | :tool_of(:creature(:hedgehog))    | []
+  speck_in_eye    | :watching       | :tool_of(:creature(:wren))        | []
+  drowsiness      | :watching       | :trifle(:mint)                    | []
+  shadow          | :watching       | :tool_of(:creature(:glow_worm))   | []
+  cobweb          | :watching       | :tool_of(:creature(:squirrel))    | []
 }
 
 pub fn hindering(manner: Manner) -> List<Trouble> {
@@ -34,17 +35,17 @@ pub fn hindering(manner: Manner) -> List<Trouble> {
 pub type Handover = lending | returning
 
 // A hitch happens to a tool or its owner, just as the tool is about to change hands.
-pub table Hitch   | delays: Handover | remedy: Remedy {
-  tangled         | :lending         | :tool_of(:creature(:beetle))
-  dusty           | :lending         | :tool_of(:creature(:squirrel))
-  mislaid         | :lending         | :tool_of(:creature(:glow_worm))
-  caterpillar     | :lending         | :trifle(:dock_leaf)
-  second_thoughts | :lending         | :tool_of(:creature(:bee))
-  smeared         | :returning       | :trifle(:rag)
-  burrs           | :returning       | :tool_of(:creature(:hedgehog))
-  napping         | :returning       | :tool_of(:creature(:wren))
-  stuck_fast      | :returning       | :tool_of(:creature(:ant))
-  moping          | :returning       | :tool_of(:creature(:cricket))
+pub table Hitch   | delays: Handover | remedy: Remedy                  | needs: [Power] {
+  tangled         | :lending         | :tool_of(:creature(:beetle))    | []
+  dusty           | :lending         | :tool_of(:creature(:squirrel))  | []
+  mislaid         | :lending         | :tool_of(:creature(:glow_worm)) | []
+  caterpillar     | :lending         | :trifle(:dock_leaf)             | []
+  second_thoughts | :lending         | :tool_of(:creature(:bee))       | []
+  smeared         | :returning       | :trifle(:rag)                   | []
+  burrs           | :returning       | :tool_of(:creature(:hedgehog))  | []
+  napping         | :returning       | :tool_of(:creature(:wren))      | []
+  stuck_fast      | :returning       | :tool_of(:creature(:ant))       | []
+  moping          | :returning       | :tool_of(:creature(:cricket))   | []
 }
 
 pub fn delaying(handover: Handover, helper: Helper) -> List<Trouble> {

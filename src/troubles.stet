@@ -1,5 +1,6 @@
 // What gets in her way, and what it takes to put each thing right.
 import ./helpers { Creature, Helper, Person }
+import ./powers { Power }
 import ./snags { Hitch, Snag }
 
 // The great obstacle of a chapter. It lies where its helper lives.
@@ -77,6 +78,15 @@ pub fn Trouble.remedy(self) -> Remedy {
     :wish(_, trifle) => :trifle(trifle)
     :snag(snag) => snag.remedy
     :hitch(hitch, _) => hitch.remedy
+  }
+}
+
+// What she has to be able to do, to meet the trouble and to put it right.
+pub fn Trouble.needs(self) -> [Power] {
+  match self {
+    :snag(snag) => snag.needs
+    :hitch(hitch, _) => hitch.needs
+    :trial(_) | :chore(_) | :wish(_, _) => []
   }
 }
 

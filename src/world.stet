@@ -1,5 +1,6 @@
 // What is true at one point in the tale.
 import ./places { Keeper, Place }
+import ./powers { Power }
 import ./troubles { Remedy, Trouble, remedy_count }
 
 pub type Crown = stolen | carried | worn
@@ -38,6 +39,15 @@ pub fn World.can_get(self, remedy: Remedy) -> Bool {
 pub fn World.trouble_needing(self, remedy: Remedy) -> Trouble? { @troubles[remedy.index()] }
 
 pub fn World.faces(self, trouble: Trouble) -> Bool { @trouble_needing(trouble.remedy()) == trouble }
+
+pub fn World.can(self, power: Power) -> Bool { not power.lost_to().any(trouble => @faces(trouble)) }
+
+pub fn World.allows(self, needs: [Power]) -> Bool { needs.all(power => @can(power)) }
+
+// No other trouble has taken away a power that this one calls for.
+pub fn World.is_fit_for(self, trouble: Trouble) -> Bool {
+  @with_trouble(trouble, false).allows(trouble.needs())
+}
 
 // A trouble is only brought into the tale if its remedy is there to be had, and isn't spoken for.
 pub fn World.has_room_for(self, trouble: Trouble) -> Bool {

@@ -1,8 +1,10 @@
 // The English of one sentence mustn't contradict the English of another.
 import random
 import ../address { Address, Part }
+import ../events { Event }
 import ../places { Keeper, Land }
-import ../sentence { whole_tale }
+import ../sentence { Sentence, whole_tale }
+import ../snags
 import ../tale { Tale }
 import ./reader { read_closely }
 import ./telling { tell }
@@ -16,6 +18,15 @@ fn passage(number: Str, levels: Int = 0, seed: Int = 1) -> Text {
   var tale = Tale.new(seed)
   for _ in 0..levels { tale.deepen(at(number)) }
   tale.passage(at(number)).map(tell).join(" ")
+}
+
+// Every such sentence, down to this many levels.
+fn search(sentence: Sentence, levels: Int, is_wanted: fn(Event) -> Bool) -> List<Address> {
+  if is_wanted(sentence.event) { return [sentence.address] }
+  if levels == 0 { return [] }
+
+  (first, second, third) = sentence.parts()
+  [first, second, third].flat_map(part => search(part, levels - 1, is_wanted))
 }
 
 const seeds = [1, 2, 17]
@@ -81,4 +92,13 @@ test "she says nothing and persuades nobody with a voice that only croaks" {
   expect passage("1.3.2.1.1.2.1.2").contains("came out as a croak")
   expect not passage("1.3.2.1.1.2.1.3").contains("She said")
   expect not passage("1.3.2.1.1.2.2.1").contains("She persuaded")
+}
+
+test "she keeps silent through the cure of any setback that stops her speaking" {
+  set_time_limit(120s)
+  whole = whole_tale(each(seeds))
+  setback = each(snags.hindering(:speaking))
+  cures = search(whole, 9, event => event == :overcome(setback))
+  expect not cures.is_empty()
+  for cure in cures { read_closely(whole, cure, 4) }
 }

@@ -1,6 +1,7 @@
 // A careful reader, who knows of her only what the English has said so far. It never looks at the
 // World or at the tables of words, so it catches words that the tracked facts don't bear out.
 import ../address { Part }
+import ../helpers { Creature }
 import ../sentence { Sentence }
 import ./telling { tell }
 
@@ -65,7 +66,20 @@ const plights: List<Plight> = [
       "feet",
     ],
   },
+  speechless(["got the hiccups", "was a hiccup"], ["her hiccups"]),
+  speechless(["blushed", "a blush"], ["usual color", "cooled her cheeks"]),
+  speechless(["voice dried up", "a croak"], ["her voice back", "soothed her throat"]),
 ]
+
+fn speechless(take begins: List<Text>, take ends: List<Text>) -> Plight {
+  rules_out: List<Text> = [
+    "asked", "said", "called", "promised", "talked", "persuaded", "told", "spoke", "thanked",
+    "with thanks", "agreed", "answered", "explained", "begged", "whispered", "shouted", "cried",
+    "admit", "pointed out", "counted", "hummed", "sang", "tried a word", "chose her words",
+    "her voice back",
+  ]
+  Plight { name: "she can't speak", begins, ends, rules_out }
+}
 
 // A sentence in small letters, with no stops, and a space on each side of every word.
 data Line { words: Text }
@@ -77,6 +91,20 @@ fn Line.new(text: Str) -> Line {
 fn Line.says_any(self, phrases: [Text]) -> Bool {
   phrases.any(phrase => @words.contains(" {phrase} "))
 }
+
+// Whatever is done after a "she" is taken to be her doing, unless it comes straight after another.
+fn Line.has_her_do_any(self, deeds: [Text]) -> Bool {
+  deeds.any(deed => {
+    (before, some(_)) = @words.cut_text(" {deed} ") else return false
+    is_another = before.ends_with(" who")
+      or before.ends_with(" grandmother would have")
+      or Creature.all.any(creature => before.ends_with(creature.title))
+    "{before} ".contains(" she ") and not is_another
+  })
+}
+
+expect Line("She took the fan, and said so.").has_her_do_any(["said"])
+expect not Line("She bowed, and the moth said so.").has_her_do_any(["said"])
 
 // Where the last mention of any of the phrases starts.
 fn Line.last_mention(self, phrases: [Text]) -> Int? {
@@ -124,7 +152,7 @@ fn Reader.after_sentence(self, sentence: Sentence) -> Reader {
 
     if line.says_any(plight.ends) {
       next.plights.swap_remove(at)
-    } else if @plights.has(at) and line.says_any(plight.rules_out) {
+    } else if @plights.has(at) and line.has_her_do_any(plight.rules_out) {
       object_to(sentence, plight.name)
     }
   }
