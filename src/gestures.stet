@@ -1,5 +1,6 @@
 // The small things that she does on either side of something else. They change nothing.
 import ./powers { Power }
+import ./world { World }
 
 // What kind of thing she's doing, which decides what suits the moment.
 pub type Manner = moving | speaking | handling | watching
@@ -31,8 +32,11 @@ pub table Gesture | leads_to: Manner? | needs: [Power] {
   wish_for_luck   | none              | []
 }
 
-pub fn leading_to(manner: Manner) -> List<Gesture> {
-  Gesture.all.filter(gesture => gesture.leads_to == manner)
-}
+// The gestures that she can make on the way to a manner, or with none, after anything.
+pub fn possible(leads_to: Manner?, world: World) -> List<Gesture> {
+  // Whatever state she's in, she has one left.
+  claim result.size > 0
+  claim every gesture in result { world.allows(gesture.needs) }
 
-pub fn following() -> List<Gesture> { Gesture.all.filter(gesture => gesture.leads_to is none) }
+  Gesture.all.filter(gesture => gesture.leads_to == leads_to and world.allows(gesture.needs))
+}

@@ -55,8 +55,8 @@ pub fn unfold(event: Event, world: World, dice: Dice, is_retold: Bool = false) -
     }
     :borrow(helper) => {
       loan = Event.step(:take_loan(helper))
-      price =
-        choose_trouble(prices(helper), world, dice) else return slow_down(loan, :speaking, dice)
+      price = choose_trouble(prices(helper), world, dice)
+        else return slow_down(loan, :speaking, world, dice)
       set_back(loan, price)
     }
     :step(step) => {
@@ -74,7 +74,7 @@ pub fn unfold(event: Event, world: World, dice: Dice, is_retold: Bool = false) -
       if choose_trouble(others, world, dice) is some(snag) and not dice.one_in(3) {
         set_back(event, snag)
       } else {
-        slow_down(event, doing, dice)
+        slow_down(event, doing, world, dice)
       }
     }
   }
@@ -101,11 +101,11 @@ fn set_back(event: Event, trouble: Trouble) -> Parts {
   (:step(:meet(trouble)), :overcome(trouble), event)
 }
 
-// The event is told between two gestures. This needs nothing of the world, so the tale never runs
-// out of ways to open.
-fn slow_down(event: Event, manner: Manner, dice: Dice) -> Parts {
-  before = dice.pick(gestures.leading_to(manner))
-  after = dice.pick(gestures.following())
+// The event is told between two gestures. There are always some that she can make, so the tale
+// never runs out of ways to open.
+fn slow_down(event: Event, manner: Manner, world: World, dice: Dice) -> Parts {
+  before = dice.pick(gestures.possible(manner, world))
+  after = dice.pick(gestures.possible(none, event.after(world)))
   (:step(:pause(before)), event, :step(:pause(after)))
 }
 

@@ -42,3 +42,9 @@ test "a loan that has had one hitch goes through" (count: u64) {
   parts = unfold(loan, World.beginning(:giant), Dice.new(count), is_retold: true)
   expect parts is (:beat(_, _), :beat(_, _), :beat(_, _))
 }
+
+test "she doesn't hum just after the beat that takes her voice" {
+  event = Event.beat(:meet(:snag(:lost_voice)), :first)
+  (_, _, last) = unfold(event, World.beginning(:giant), Dice.new(u64(each(0..100))))
+  expect last != :step(:pause(:hum))
+}

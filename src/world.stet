@@ -49,9 +49,12 @@ pub fn World.is_fit_for(self, trouble: Trouble) -> Bool {
   @with_trouble(trouble, false).allows(trouble.needs())
 }
 
-// A trouble is only brought into the tale if its remedy is there to be had, and isn't spoken for.
+// A trouble is only brought into the tale if its remedy is there to be had and isn't spoken for,
+// and she is in a state to deal with it.
 pub fn World.has_room_for(self, trouble: Trouble) -> Bool {
-  @trouble_needing(trouble.remedy()) is none and @can_get(trouble.remedy())
+  @trouble_needing(trouble.remedy()) is none
+    and @can_get(trouble.remedy())
+    and @allows(trouble.needs())
 }
 
 pub fn World.with_in_hand(self, remedy: Remedy, is_held: Bool) -> World {

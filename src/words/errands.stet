@@ -12,7 +12,7 @@ pub fn script(trouble: Trouble, world: World, dice: Dice) -> Script {
   match trouble {
     :trial(trial) => trials.script(trial, world.keeper)
     :chore(person) => chores.script(person, dice)
-    :wish(creature, trifle) => trifles.wish(creature, trifle, dice)
+    :wish(creature, trifle) => trifles.wish(creature, trifle, world, dice)
     :snag(snag) => setbacks.snag_script(snag, dice)
     :hitch(hitch, helper) => setbacks.hitch_script(hitch, helper, dice)
   }

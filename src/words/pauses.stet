@@ -26,7 +26,7 @@ pub fn wording(gesture: Gesture) -> Wording {
       "she stamped her feet well down into her boots",
       "she stamped her left foot",
       "she stamped her right foot",
-      "she wriggled her toes, and counted ten",
+      "she wriggled her toes, all ten of them",
     )
     :clear_throat => Wording(
       "she cleared her throat",
@@ -102,21 +102,21 @@ pub fn wording(gesture: Gesture) -> Wording {
     )
     :breathe_out => Wording(
       "she let out her breath",
-      "she noticed that she had been holding her breath",
-      "she puffed out her cheeks",
-      "she blew, just enough to stir her fringe",
+      "she felt a sigh coming on",
+      "she decided that she had earned a sigh",
+      "she puffed out her cheeks and blew, just enough to stir her fringe",
     )
     :nod => Wording(
       "she nodded to herself",
-      "she asked herself if that was how things stood",
-      "she answered herself that it was",
+      "she wondered if that was how things stood",
+      "on the whole, she thought that it was",
       "her chin went down, and came up again",
     )
     :tuck_hair => Wording(
       "she tucked a curl behind her ear",
       "a curl tickled her cheek",
       "she wound the curl around one finger",
-      "she put the curl behind her ear, and told it to stay",
+      "she put the curl behind her ear, where it stayed for once",
     )
     :store_up => Wording(
       "she saved that up, to tell by the fire some day",
@@ -134,7 +134,7 @@ pub fn wording(gesture: Gesture) -> Wording {
       "she thought of one of her grandmother's sayings",
       "she wondered what her grandmother would have said",
       "her grandmother would have said that a sack is filled a grain at a time",
-      "she had to admit that there was something in that",
+      "she supposed that there was something in that",
     )
     :wish_for_luck => Wording(
       "she crossed her fingers for luck",

@@ -34,7 +34,7 @@ pub fn attempt(success: Str, remedy: Remedy, dice: Dice) -> Wording {
     Wording(
       success,
       "she looked doubtfully at {thing}",
-      "she told herself that this could be no harder than dressing a millstone",
+      "she reckoned that this could be no harder than dressing a millstone",
       "{success}, and it was no harder",
     ),
   ])

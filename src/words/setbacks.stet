@@ -13,7 +13,7 @@ fn Setback.script(self, remedy: Remedy, dice: Dice) -> Script {
   thing = with_article(remedy.noun())
   realizes = dice.pick([
     "she saw that there would be no getting on without {thing}",
-    "she said a word that the miller had not taught her, and wished for {thing}",
+    "she thought of a word that the miller had not taught her, and wished for {thing}",
     "she tried to take no notice, but what she needed was {thing}",
     "she thought what a difference {thing} would make",
   ])
@@ -229,7 +229,7 @@ fn hitch_words(hitch: Hitch, owner: Str, tool: Str) -> Setback {
     }
     :napping => Setback {
       arises: "she found that {owner} had dropped off to sleep",
-      cause: "she spoke to {owner}, and got no answer",
+      cause: "she gave {owner} a nudge, and nothing came of it",
       effect: "{owner} let out a long, peaceful snore",
       solved: "she woke {owner} up",
       remedied: "she tickled {owner} awake with the feather",

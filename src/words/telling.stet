@@ -46,7 +46,7 @@ fn clause(sentence: Sentence) -> Text {
     :bring_crown_home(route) => plot.bring_crown_home(route)
     :chapter(trial, milestone) => trials.chapter(trial, milestone, keeper, sentence.wording)
     :overcome(trouble) => errands.script(trouble, sentence.before, sentence.wording).solved
-    :borrow(helper) => loans.borrow(helper, sentence.wording)
+    :borrow(helper) => loans.borrow(helper, sentence.before, sentence.wording)
     :step(step) => step_wording(step, sentence).whole
     :beat(step, beat) => step_wording(step, sentence).beats[Int(beat)]
   }
@@ -57,8 +57,8 @@ fn step_wording(step: Step, sentence: Sentence) -> Wording {
     :reach(milestone) => milestones.wording(milestone, sentence.before.keeper)
     :meet(trouble) => errands.script(trouble, sentence.before, sentence.wording).arises
     :remedy(trouble) => errands.script(trouble, sentence.before, sentence.wording).remedied
-    :take_loan(helper) => loans.lend(helper, sentence.wording)
-    :give_back(helper) => loans.give_back(helper, sentence.wording)
+    :take_loan(helper) => loans.lend(helper, sentence.before, sentence.wording)
+    :give_back(helper) => loans.give_back(helper, sentence.before, sentence.wording)
     :find(trifle) => trifles.find(trifle, sentence.before.place, sentence.wording)
     :part_with(trifle, trouble) => trifles.part_with(trifle, trouble, sentence.wording)
     :pause(gesture) => pauses.wording(gesture)

@@ -3,10 +3,11 @@ import ../dice { Dice }
 import ../helpers { Creature }
 import ../places { Place }
 import ../troubles { Trifle, Trouble }
+import ../world { World }
 import ./scripts { Script }
-import ./wording { Wording, with_article }
+import ./wording { Wording, if_able, with_article }
 
-pub fn wish(creature: Creature, trifle: Trifle, dice: Dice) -> Script {
+pub fn wish(creature: Creature, trifle: Trifle, world: World, dice: Dice) -> Script {
   owner = creature.title
   tool = with_article(creature.tool)
   wanted = "{with_article(trifle.noun)} {purpose(creature)}"
@@ -15,7 +16,12 @@ pub fn wish(creature: Creature, trifle: Trifle, dice: Dice) -> Script {
     arises: Wording(
       dice.pick([
         "{owner} had {tool} to lend, but wanted {wanted}",
-        "she asked {owner} for {tool}, and {owner} asked her for {wanted}",
+        if_able(
+          world,
+          :speak,
+          "she asked {owner} for {tool}, and {owner} asked her for {wanted}",
+          "she acted out her need of {tool}, and {owner} asked her for {wanted}",
+        ),
         "{owner} would lend her {tool}, at the price of {wanted}",
         "she needed {tool}, and {owner}, who had one, needed {wanted}",
       ]),
@@ -23,10 +29,20 @@ pub fn wish(creature: Creature, trifle: Trifle, dice: Dice) -> Script {
         "she noticed {owner} going by on some business",
         "she caught {owner} watching her",
         "she very nearly put her hand down on {owner}",
-        "she called softly, and {owner} came to see who it was",
+        if_able(
+          world,
+          :speak,
+          "she called softly, and {owner} came to see who it was",
+          "she tapped three times with her foot, and {owner} came to see who it was",
+        ),
         "she heard a very small cough, and there was {owner}",
       ]),
-      "she asked {owner} if she might borrow {tool}",
+      if_able(
+        world,
+        :speak,
+        "she asked {owner} if she might borrow {tool}",
+        "she drew {tool} in the air, until {owner} guessed that she wanted to borrow one",
+      ),
       "{owner} said that she might, in return for {wanted}",
     ),
     solved: dice.pick([
@@ -44,7 +60,12 @@ pub fn wish(creature: Creature, trifle: Trifle, dice: Dice) -> Script {
         "{owner} inspected {thing}, and allowed that it would do",
         "she showed {thing} to {owner}",
         "{owner} had been hoping for a bigger one, and said so",
-        "she pointed out that a bigger one would be heavier, and {owner} gave in",
+        if_able(
+          world,
+          :speak,
+          "she pointed out that a bigger one would be heavier, and {owner} gave in",
+          "she pretended to stagger under a bigger one, and {owner} gave in",
+        ),
       ),
     ]),
   }

@@ -1,3 +1,6 @@
+import ../powers { Power }
+import ../world { World }
+
 // The words for a step, as one clause and as three. A clause has no capital at its start and no
 // full stop, so that something can be put in front of it. Other sentences may come between two
 // beats, so a beat can't say "it" or "he" of something in the beat before. They may be a whole
@@ -11,6 +14,11 @@ pub fn Wording.new(
   take third: Text,
 ) -> Wording {
   Wording { whole, beats: [first, second, third] }
+}
+
+// The first words if she has the power, and otherwise the second.
+pub fn if_able(world: World, power: Power, take able: Text, take unable: Text) -> Text {
+  if world.can(power) { able } else { unable }
 }
 
 pub fn with_article(noun: Str) -> Text {
