@@ -102,3 +102,10 @@ test "she keeps silent through the cure of any setback that stops her speaking" 
   expect not cures.is_empty()
   for cure in cures { read_closely(whole, cure, 4) }
 }
+
+test "she doesn't look under the hen with her eyes shut" {
+  giving = passage("1.1.2.1.2.1.2.3", 7)
+  (_, some(after)) = giving.cut_text("shut her eyes, ") else panic("she never shut them")
+  (unseeing, _) = after.cut_text("looked again")
+  expect unseeing.count("looked under the hen") == 0
+}
