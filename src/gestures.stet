@@ -8,20 +8,20 @@ pub type Manner = moving | speaking | handling | watching
 // Each gesture leads up to a manner of doing things, or if it has none, follows anything.
 pub table Gesture | leads_to: Manner? | needs: [Power] {
   gather_skirts   | :moving           | []
-  mind_feet       | :moving           | []
+  mind_feet       | :moving           | [:see]
   square_up       | :moving           | []
   stamp_boots     | :moving           | []
   clear_throat    | :speaking         | [:speak]
   choose_words    | :speaking         | [:speak]
   mind_manners    | :speaking         | []
-  smooth_apron    | :speaking         | []
+  smooth_apron    | :speaking         | [:see]
   flex_fingers    | :handling         | []
-  wipe_palms      | :handling         | []
+  wipe_palms      | :handling         | [:see]
   plant_feet      | :handling         | []
   recall_father   | :handling         | []
   hold_still      | :watching         | []
   listen          | :watching         | []
-  look_about      | :watching         | []
+  look_about      | :watching         | [:see]
   count_to_three  | :watching         | [:speak]
   breathe_out     | none              | []
   nod             | none              | []

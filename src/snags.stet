@@ -8,7 +8,7 @@ import ./troubles { Remedy, Trouble }
 pub table Snag    | hinders: Manner | remedy: Remedy                    | needs: [Power] {
   stone_in_boot   | :moving         | :tool_of(:creature(:mole))        | []
   broken_lace     | :moving         | :trifle(:string)                  | []
-  torn_hem        | :moving         | :tool_of(:creature(:field_mouse)) | []
+  torn_hem        | :moving         | :tool_of(:creature(:field_mouse)) | [:see]
   loose_heel      | :moving         | :tool_of(:creature(:woodpecker))  | []
   blister         | :moving         | :trifle(:dock_leaf)               | []
   hiccups         | :speaking       | :tool_of(:creature(:toad))        | []
@@ -16,7 +16,7 @@ pub table Snag    | hinders: Manner | remedy: Remedy                    | needs:
   blush           | :speaking       | :tool_of(:creature(:moth))        | []
   lost_voice      | :speaking       | :tool_of(:creature(:bee))         | [:speak]
   lost_nerve      | :speaking       | :tool_of(:creature(:cricket))     | []
-  splinter        | :handling       | :tool_of(:creature(:beetle))      | []
+  splinter        | :handling       | :tool_of(:creature(:beetle))      | [:see]
   numb_fingers    | :handling       | :tool_of(:creature(:dormouse))    | []
   flapping_cuff   | :handling       | :trifle(:button)                  | []
   trailing_apron  | :handling       | :trifle(:pin)                     | []
@@ -24,7 +24,7 @@ pub table Snag    | hinders: Manner | remedy: Remedy                    | needs:
   hair_in_eyes    | :watching       | :tool_of(:creature(:hedgehog))    | []
   speck_in_eye    | :watching       | :tool_of(:creature(:wren))        | []
   drowsiness      | :watching       | :trifle(:mint)                    | []
-  shadow          | :watching       | :tool_of(:creature(:glow_worm))   | []
+  shadow          | :watching       | :tool_of(:creature(:glow_worm))   | [:see]
   cobweb          | :watching       | :tool_of(:creature(:squirrel))    | []
 }
 
@@ -36,12 +36,12 @@ pub type Handover = lending | returning
 
 // A hitch happens to a tool or its owner, just as the tool is about to change hands.
 pub table Hitch   | delays: Handover | remedy: Remedy                  | needs: [Power] {
-  tangled         | :lending         | :tool_of(:creature(:beetle))    | []
+  tangled         | :lending         | :tool_of(:creature(:beetle))    | [:see]
   dusty           | :lending         | :tool_of(:creature(:squirrel))  | []
-  mislaid         | :lending         | :tool_of(:creature(:glow_worm)) | []
+  mislaid         | :lending         | :tool_of(:creature(:glow_worm)) | [:see]
   caterpillar     | :lending         | :trifle(:dock_leaf)             | []
   second_thoughts | :lending         | :tool_of(:creature(:bee))       | []
-  smeared         | :returning       | :trifle(:rag)                   | []
+  smeared         | :returning       | :trifle(:rag)                   | [:see]
   burrs           | :returning       | :tool_of(:creature(:hedgehog))  | []
   napping         | :returning       | :tool_of(:creature(:wren))      | []
   stuck_fast      | :returning       | :tool_of(:creature(:ant))       | []

@@ -109,3 +109,11 @@ test "she doesn't look under the hen with her eyes shut" {
   (unseeing, _) = after.cut_text("looked again")
   expect unseeing.count("looked under the hen") == 0
 }
+
+test "she looks at nothing while a creature hides what she gave it" {
+  set_time_limit(120s)
+  whole = whole_tale(each(seeds))
+  givings = search(whole, 8, event => event is :step(:part_with(_, :wish(_, _))))
+  expect not givings.is_empty()
+  for giving in givings { read_closely(whole, giving, 7) }
+}

@@ -69,6 +69,11 @@ const plights: List<Plight> = [
   speechless(["got the hiccups", "was a hiccup"], ["her hiccups"]),
   speechless(["blushed", "a blush"], ["usual color", "cooled her cheeks"]),
   speechless(["voice dried up", "a croak"], ["her voice back", "soothed her throat"]),
+  sightless(["she shut her eyes", "she closed her eyes"], ["looked again"]),
+  sightless(["fell over her eyes", "like a curtain"], ["out of her eyes", "combed back her hair"]),
+  sightless(["a shadow fell", "make out nothing"], ["some light", "chased off the shadow"]),
+  sightless(["cobweb drifted", "cobweb wrapped"], ["free of the cobweb", "swept the cobweb"]),
+  sightless(["fog came down", "lost sight"], ["rid of the fog", "the fog away", "the fog went"]),
 ]
 
 fn speechless(take begins: List<Text>, take ends: List<Text>) -> Plight {
@@ -79,6 +84,14 @@ fn speechless(take begins: List<Text>, take ends: List<Text>) -> Plight {
     "her voice back",
   ]
   Plight { name: "she can't speak", begins, ends, rules_out }
+}
+
+fn sightless(take begins: List<Text>, take ends: List<Text>) -> Plight {
+  rules_out: List<Text> = [
+    "looked", "saw", "glanced", "peered", "peeped", "stared", "watched", "noticed", "spied",
+    "spotted", "read", "made out", "hunted out", "caught the", "shone",
+  ]
+  Plight { name: "she can't see", begins, ends, rules_out }
 }
 
 // A sentence in small letters, with no stops, and a space on each side of every word.
