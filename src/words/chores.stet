@@ -54,7 +54,7 @@ fn chore(person: Person) -> Chore {
       found: "standing on one leg like a heron",
       complaint: "one of his boots was at the bottom of a dark hole",
       solved: "she got the peat-cutter's boot back",
-      remedied: "she spotted the peat-cutter's boot by the light of the lantern, and fished it up",
+      remedied: "she lowered the lantern into the hole, and hooked the peat-cutter's boot with it",
     }
     :hermit => Chore {
       found: "in his hut, bent nearly double",

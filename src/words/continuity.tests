@@ -106,7 +106,7 @@ test "she keeps silent through the cure of any setback that stops her speaking" 
 test "she doesn't look under the hen with her eyes shut" {
   giving = passage("1.1.2.1.2.1.2.3", 7)
   (_, some(after)) = giving.cut_text("shut her eyes, ") else panic("she never shut them")
-  (unseeing, _) = after.cut_text("looked again")
+  (unseeing, some(_)) = after.cut_text("opened them") else panic("she never opened them")
   expect unseeing.count("looked under the hen") == 0
 }
 

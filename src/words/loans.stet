@@ -34,7 +34,7 @@ pub fn lend(helper: Helper, world: World, dice: Dice) -> Wording {
     Wording(
       "{owner} lent her {tool}",
       "{owner} gave {tool} a fond look",
-      "{owner} showed her which way up to hold {tool}",
+      "{owner} explained which way up to hold {tool}",
       if_able(
         world,
         :speak,
@@ -79,7 +79,12 @@ pub fn give_back(helper: Helper, world: World, dice: Dice) -> Wording {
   dice.pick([
     Wording(
       "she gave {tool} back to {owner}",
-      "she looked {tool} over, to see that it had come to no harm",
+      if_able(
+        world,
+        :see,
+        "she looked {tool} over, to see that it had come to no harm",
+        "she gave {tool} a shake, and heard nothing fall off",
+      ),
       "she took {tool} to {owner}",
       if_able(
         world,

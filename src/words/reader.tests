@@ -69,7 +69,7 @@ const plights: List<Plight> = [
   speechless(["got the hiccups", "was a hiccup"], ["her hiccups"]),
   speechless(["blushed", "a blush"], ["usual color", "cooled her cheeks"]),
   speechless(["voice dried up", "a croak"], ["her voice back", "soothed her throat"]),
-  sightless(["she shut her eyes", "she closed her eyes"], ["looked again"]),
+  sightless(["she shut her eyes", "she closed her eyes"], ["looked again", "opened them"]),
   sightless(["fell over her eyes", "like a curtain"], ["out of her eyes", "combed back her hair"]),
   sightless(["a shadow fell", "make out nothing"], ["some light", "chased off the shadow"]),
   sightless(["cobweb drifted", "cobweb wrapped"], ["free of the cobweb", "swept the cobweb"]),

@@ -22,7 +22,7 @@ pub fn attempt(success: Str, remedy: Remedy, dice: Dice) -> Wording {
     Wording(
       success,
       "she turned {thing} this way and that",
-      "she saw how the thing might be done",
+      "she worked out how the thing might be done",
       "{success}, as neatly as you please",
     ),
     Wording(
@@ -33,7 +33,7 @@ pub fn attempt(success: Str, remedy: Remedy, dice: Dice) -> Wording {
     ),
     Wording(
       success,
-      "she looked doubtfully at {thing}",
+      "she had her doubts about {thing}",
       "she reckoned that this could be no harder than dressing a millstone",
       "{success}, and it was no harder",
     ),

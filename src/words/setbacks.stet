@@ -12,7 +12,7 @@ data Setback { arises: Text, cause: Text, effect: Text, solved: Text, remedied: 
 fn Setback.script(self, remedy: Remedy, dice: Dice) -> Script {
   thing = with_article(remedy.noun())
   realizes = dice.pick([
-    "she saw that there would be no getting on without {thing}",
+    "she knew that there would be no getting on without {thing}",
     "she thought of a word that the miller had not taught her, and wished for {thing}",
     "she tried to take no notice, but what she needed was {thing}",
     "she thought what a difference {thing} would make",
@@ -135,7 +135,7 @@ fn snag_words(snag: Snag) -> Setback {
       arises: "she skinned a knuckle",
       cause: "her hand slipped",
       effect: "her knuckle began to smart like a nettle sting",
-      solved: "she saw to her knuckle",
+      solved: "she tended her knuckle",
       remedied: "she dabbed her knuckle with the salve",
     }
     :hair_in_eyes => Setback {
@@ -236,7 +236,7 @@ fn hitch_words(hitch: Hitch, owner: Str, tool: Str) -> Setback {
     }
     :stuck_fast => Setback {
       arises: "a blob of resin stuck {tool} to her hand",
-      cause: "she noticed something tacky on {tool}",
+      cause: "something tacky had got onto {tool}",
       effect: "she opened her hand, and {tool} stayed where it was",
       solved: "she got herself unstuck from {tool}",
       remedied: "she softened the resin with a drop from the oil can",

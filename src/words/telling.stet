@@ -59,7 +59,7 @@ fn step_wording(step: Step, sentence: Sentence) -> Wording {
     :remedy(trouble) => errands.script(trouble, sentence.before, sentence.wording).remedied
     :take_loan(helper) => loans.lend(helper, sentence.before, sentence.wording)
     :give_back(helper) => loans.give_back(helper, sentence.before, sentence.wording)
-    :find(trifle) => trifles.find(trifle, sentence.before.place, sentence.wording)
+    :find(trifle) => trifles.find(trifle, sentence.before, sentence.wording)
     :part_with(trifle, trouble) => trifles.part_with(trifle, trouble, sentence.wording)
     :pause(gesture) => pauses.wording(gesture)
   }

@@ -88,8 +88,8 @@ pub fn script(trial: Trial, keeper: Keeper) -> Script {
       arises: Wording(
         "a fog came down, so thick that she could not tell path from pool",
         "a white thread of mist crept out of the reeds",
-        "the fog thickened until she lost sight of her own boots",
         "she took one step on trust, went in up to the knee, and squelched out again",
+        "the fog thickened until she lost sight of her own boots",
       ),
       solved: "she got rid of the fog",
       remedied: Wording(

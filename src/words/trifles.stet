@@ -26,8 +26,18 @@ pub fn wish(creature: Creature, trifle: Trifle, world: World, dice: Dice) -> Scr
         "she needed {tool}, and {owner}, who had one, needed {wanted}",
       ]),
       dice.pick([
-        "she noticed {owner} going by on some business",
-        "she caught {owner} watching her",
+        if_able(
+          world,
+          :see,
+          "she noticed {owner} going by on some business",
+          "she heard {owner} bustling by on some business",
+        ),
+        if_able(
+          world,
+          :see,
+          "she caught {owner} watching her",
+          "{owner} bumped into her ankle, and apologized",
+        ),
         "she very nearly put her hand down on {owner}",
         if_able(
           world,
@@ -92,15 +102,21 @@ table purpose(creature: Creature) -> Str {
 
 const rubbish = ["an earwig", "some fluff", "a bent straw", "half an eggshell", "a smell"]
 
-pub fn find(trifle: Trifle, place: Place, dice: Dice) -> Wording {
+pub fn find(trifle: Trifle, world: World, dice: Dice) -> Wording {
   thing = with_article(trifle.noun)
-  var spots = hiding_places(place)
+  var spots = hiding_places(world.place)
   spots.swap(dice.turn(spots.size), 0)
+  searched = if_able(world, :see, "looked", "groped")
   Wording(
-    "she found {thing} {spots[0]}",
-    "she looked {spots[1]}, and there was nothing there",
-    "she looked {spots[2]}, and found only {dice.pick(rubbish)}",
-    "she looked {spots[0]}, and there was {thing}, which she picked up",
+    if_able(
+      world,
+      :see,
+      "she found {thing} {spots[0]}",
+      "she groped about, and found {thing} {spots[0]}",
+    ),
+    "she {searched} {spots[1]}, and there was nothing there",
+    "she {searched} {spots[2]}, and found only {dice.pick(rubbish)}",
+    "she {searched} {spots[0]}, and there was {thing}, which she picked up",
   )
 }
 
@@ -133,7 +149,7 @@ pub fn part_with(trifle: Trifle, served: Trouble, dice: Dice) -> Wording {
   if trifle is :rag | :mint {
     return Wording(
       "she threw away what was left of {thing}",
-      "she looked at what was left of {thing}",
+      "there was not much left of {thing}",
       "she decided that {thing} had done all that could be asked of it",
       "she tossed {thing} over her left shoulder",
     )
@@ -157,9 +173,9 @@ fn give(thing: Str, owner: Str, dice: Dice) -> Wording {
     ),
     Wording(
       "{owner} took {thing}, and hid it somewhere safe",
-      "{owner} asked her to shut her eyes",
-      "she shut her eyes, and heard a good deal of scuffling",
-      "when she looked again {thing} was gone, and {owner} was looking innocent",
+      "{owner} said that the hiding place was a family secret",
+      "she shut her eyes, heard a good deal of scuffling, and opened them again",
+      "{thing} was gone, and {owner} was whistling innocently",
     ),
   ])
 }

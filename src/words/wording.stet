@@ -4,7 +4,7 @@ import ../world { World }
 // The words for a step, as one clause and as three. A clause has no capital at its start and no
 // full stop, so that something can be put in front of it. Other sentences may come between two
 // beats, so a beat can't say "it" or "he" of something in the beat before. They may be a whole
-// errand, so every beat has to leave her on her own two feet.
+// errand, so every beat has to leave her on her own two feet, with her eyes open.
 pub data Wording { whole: Text, beats: [Text; 3] }
 
 pub fn Wording.new(
