@@ -10,8 +10,8 @@ const greeting = """
   """
 
 // What the program prints after its greeting.
-fn replies(input: Str) -> Text {
-  result = run_command("", input: input)
+fn replies(input: Str, options: Str = "") -> Text {
+  result = run_command(options, input: input)
   expect result.exit_code == 0 and result.stderr == ""
   result.stdout.strip_prefix(greeting) else panic("there was no greeting")
 }
@@ -56,5 +56,71 @@ test "options" with scenarios {
     expect run_command("--seed -7") == CommandResult { stdout: greeting }
     expect run_command("--seed many").exit_code == 2
     expect run_command("--help").stdout.contains("--seed")
+  })
+}
+
+test "she tries the river with a toe, and crosses by the bridge" with scenarios {
+  with_tool(() => {
+    expect replies("3.1\n") == """
+      3.1  She got across the Grey River, though the bridge was down, and came to
+           the city gate.
+        3.1.1  A flood had knocked every plank off the bridge.
+        3.1.2  She mended the bridge.
+        3.1.3  She crossed the Grey River by the mended bridge, and came to the city
+               gate.
+
+
+      """
+    expect replies("3.1.1\nlist\n") == """
+      3.1.1  A flood had knocked every plank off the bridge.
+        3.1.1.1  She went along the bank, looking for the bridge.
+        3.1.1.2  She found two bare beams, and all the planks washed up in the
+                 rushes.
+        3.1.1.3  She tried the water with a toe, and the river tried to take the
+                 rest of her.
+
+      1  The wizard had stolen the crown, so the miller's daughter tracked him to
+         his lair.
+      2  She proved sharper than the wizard, and left his tower with the crown.
+      3.1.1.1  She went along the bank, looking for the bridge.
+      3.1.1.2  She found two bare beams, and all the planks washed up in the rushes.
+      3.1.1.3  She tried the water with a toe, and the river tried to take the rest
+               of her.
+      3.1.2  She mended the bridge.
+      3.1.3  She crossed the Grey River by the mended bridge, and came to the city
+             gate.
+      3.2  She roused the city to let her in, and went on to the throne room.
+      3.3  She proved that the crown was the true one, and was crowned with it.
+
+
+      """
+  })
+}
+
+test "the giant's latch and the dragon's boulder open and fold" with scenarios {
+  with_tool(() => {
+    expect replies("2.1.2\nfold 2.1\n", "--seed 2") == """
+      2.1.2  She got the giant's door unlatched.
+        2.1.2.1  She got the loan of a ladder from the thatcher.
+        2.1.2.2  She went up the ladder, and heaved the latch open.
+        2.1.2.3  She gave the ladder back to the thatcher.
+
+      2.1  She got the better of the giant's latch, and pressed on to the giant's
+           hall.
+
+
+      """
+    expect replies("2.1.2\nfold 0\nprint\n", "--seed 17") == """
+      2.1.2  She shifted the boulder.
+        2.1.2.1  She talked the miner into lending her a crowbar.
+        2.1.2.2  She tipped the boulder down the hill with the crowbar.
+        2.1.2.3  The miner had the crowbar back, as good as ever.
+
+      0  The miller's daughter got the crown.
+
+      The miller's daughter got the crown.
+
+
+      """
   })
 }
