@@ -66,6 +66,12 @@ const plights: List<Plight> = [
       "feet",
     ],
   },
+  Plight {
+    name: "her feet are wet",
+    begins: ["tried the water", "up to the knee", "armpits"],
+    ends: ["dried her feet"],
+    rules_out: ["dry feet", "feet dry", "dry boots", "boots dry", "dry-shod", "without wetting"],
+  },
   speechless(["got the hiccups", "was a hiccup"], ["her hiccups"]),
   speechless(["blushed", "a blush"], ["usual color", "cooled her cheeks"]),
   speechless(["voice dried up", "a croak"], ["her voice back", "soothed her throat"]),
