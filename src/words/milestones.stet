@@ -34,7 +34,7 @@ fn leaving(place: Place) -> (Str, Str, Str) {
       "she kept on until she saw daylight between the trunks",
     )
     :river => (
-      "she crossed the Grey River with dry feet",
+      "she crossed the Grey River by the mended bridge",
       "she stepped out onto the bridge",
       "she crossed to the far bank, and every peg held",
     )
@@ -127,7 +127,7 @@ fn taking_the_crown(keeper: Keeper) -> Wording {
       "she picked the crown out of the hollow where the dragon had lain",
       "she picked her way to the warm hollow where the dragon had lain",
       "she passed over rubies as big as turnips",
-      "she picked up the crown, and nothing else",
+      "she picked up the crown, and left the rest of the gold where it lay",
     )
     :wizard => Wording(
       "she lifted the crown down from the wizard's shelf",
