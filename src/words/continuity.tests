@@ -117,3 +117,8 @@ test "she looks at nothing while a creature hides what she gave it" {
   expect not givings.is_empty()
   for giving in givings { read_closely(whole, giving, 7) }
 }
+
+test "she doesn't flex fingers that are as stiff as clothes pegs" {
+  expect passage("3.3.3.2.2.2.1.1.2").contains("as stiff as clothes pegs")
+  expect passage("3.3.3.2.2.2.1.2.1", 5).count("flexed her fingers") == 0
+}
