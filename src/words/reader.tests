@@ -80,6 +80,8 @@ const plights: List<Plight> = [
   sightless(["a shadow fell", "make out nothing"], ["some light", "chased off the shadow"]),
   sightless(["cobweb drifted", "cobweb wrapped"], ["free of the cobweb", "swept the cobweb"]),
   sightless(["fog came down", "lost sight"], ["rid of the fog", "the fog away", "the fog went"]),
+  clumsy(["went numb", "clothes pegs"], ["fingers back to life", "warmed her fingers"]),
+  clumsy(["blob of resin", "she opened her hand"], ["unstuck", "softened the resin"]),
 ]
 
 fn speechless(take begins: List<Text>, take ends: List<Text>) -> Plight {
@@ -98,6 +100,14 @@ fn sightless(take begins: List<Text>, take ends: List<Text>) -> Plight {
     "spotted", "read", "made out", "hunted out", "caught the", "shone",
   ]
   Plight { name: "she can't see", begins, ends, rules_out }
+}
+
+fn clumsy(take begins: List<Text>, take ends: List<Text>) -> Plight {
+  rules_out: List<Text> = [
+    "finger", "fingers", "fist", "palms", "opened her hand", "firm hold", "fiddly", "laced",
+    "tacked", "plaited", "did up", "fastened", "played", "scraped a jig", "with the tweezers",
+  ]
+  Plight { name: "she can't use her fingers", begins, ends, rules_out }
 }
 
 // A sentence in small letters, with no stops, and a space on each side of every word.
