@@ -11,25 +11,25 @@ pub table Gesture | leads_to: Manner? | needs: [Power] {
   mind_feet       | :moving           | [:see]
   square_up       | :moving           | []
   stamp_boots     | :moving           | []
-  clear_throat    | :speaking         | [:speak]
+  clear_throat    | :speaking         | [:speak, :use_fingers]
   choose_words    | :speaking         | [:speak]
   mind_manners    | :speaking         | []
   smooth_apron    | :speaking         | [:see]
-  flex_fingers    | :handling         | []
-  wipe_palms      | :handling         | [:see]
+  flex_fingers    | :handling         | [:use_fingers]
+  wipe_palms      | :handling         | [:see, :use_fingers]
   plant_feet      | :handling         | []
   recall_father   | :handling         | []
-  hold_still      | :watching         | []
+  hold_still      | :watching         | [:use_fingers]
   listen          | :watching         | []
   look_about      | :watching         | [:see]
   count_to_three  | :watching         | [:speak]
   breathe_out     | none              | []
   nod             | none              | []
-  tuck_hair       | none              | []
+  tuck_hair       | none              | [:use_fingers]
   store_up        | none              | []
   hum             | none              | [:speak]
   recall_saying   | none              | []
-  wish_for_luck   | none              | []
+  wish_for_luck   | none              | [:use_fingers]
 }
 
 // The gestures that she can make on the way to a manner, or with none, after anything.

@@ -1,11 +1,11 @@
 // What a trouble can keep her from doing, from when she meets it until it's put right.
 import ./troubles { Trouble }
 
-pub type Power = speak | see
+pub type Power = speak | see | use_fingers
 
-pub fn Power.lost_to(self) -> List<Trouble> {
-  match self {
-    :speak => [:snag(:hiccups), :snag(:blush), :snag(:lost_voice)]
-    :see => [:snag(:hair_in_eyes), :snag(:shadow), :snag(:cobweb), :trial(:fog)]
-  }
+pub table taken_by(trouble: Trouble) -> Power? {
+  :snag(:hiccups) or :snag(:blush) or :snag(:lost_voice) => :speak
+  :snag(:hair_in_eyes) or :snag(:shadow) or :snag(:cobweb) or :trial(:fog) => :see
+  :snag(:numb_fingers) or :hitch(:stuck_fast, _) => :use_fingers
+  else => none
 }

@@ -7,21 +7,21 @@ import ./troubles { Remedy, Trouble }
 // A snag happens to her, whatever she's doing.
 pub table Snag    | hinders: Manner | remedy: Remedy                    | needs: [Power] {
   stone_in_boot   | :moving         | :tool_of(:creature(:mole))        | []
-  broken_lace     | :moving         | :trifle(:string)                  | []
-  torn_hem        | :moving         | :tool_of(:creature(:field_mouse)) | [:see]
+  broken_lace     | :moving         | :trifle(:string)                  | [:use_fingers]
+  torn_hem        | :moving         | :tool_of(:creature(:field_mouse)) | [:see, :use_fingers]
   loose_heel      | :moving         | :tool_of(:creature(:woodpecker))  | []
   blister         | :moving         | :trifle(:dock_leaf)               | []
   hiccups         | :speaking       | :tool_of(:creature(:toad))        | []
   runny_nose      | :speaking       | :trifle(:rag)                     | []
   blush           | :speaking       | :tool_of(:creature(:moth))        | []
   lost_voice      | :speaking       | :tool_of(:creature(:bee))         | [:speak]
-  lost_nerve      | :speaking       | :tool_of(:creature(:cricket))     | []
-  splinter        | :handling       | :tool_of(:creature(:beetle))      | [:see]
-  numb_fingers    | :handling       | :tool_of(:creature(:dormouse))    | []
-  flapping_cuff   | :handling       | :trifle(:button)                  | []
-  trailing_apron  | :handling       | :trifle(:pin)                     | []
+  lost_nerve      | :speaking       | :tool_of(:creature(:cricket))     | [:use_fingers]
+  splinter        | :handling       | :tool_of(:creature(:beetle))      | [:see, :use_fingers]
+  numb_fingers    | :handling       | :tool_of(:creature(:dormouse))    | [:use_fingers]
+  flapping_cuff   | :handling       | :trifle(:button)                  | [:use_fingers]
+  trailing_apron  | :handling       | :trifle(:pin)                     | [:use_fingers]
   skinned_knuckle | :handling       | :tool_of(:creature(:snail))       | []
-  hair_in_eyes    | :watching       | :tool_of(:creature(:hedgehog))    | []
+  hair_in_eyes    | :watching       | :tool_of(:creature(:hedgehog))    | [:use_fingers]
   speck_in_eye    | :watching       | :tool_of(:creature(:wren))        | []
   drowsiness      | :watching       | :trifle(:mint)                    | []
   shadow          | :watching       | :tool_of(:creature(:glow_worm))   | [:see]
@@ -36,7 +36,7 @@ pub type Handover = lending | returning
 
 // A hitch happens to a tool or its owner, just as the tool is about to change hands.
 pub table Hitch   | delays: Handover | remedy: Remedy                  | needs: [Power] {
-  tangled         | :lending         | :tool_of(:creature(:beetle))    | [:see]
+  tangled         | :lending         | :tool_of(:creature(:beetle))    | [:see, :use_fingers]
   dusty           | :lending         | :tool_of(:creature(:squirrel))  | []
   mislaid         | :lending         | :tool_of(:creature(:glow_worm)) | [:see]
   caterpillar     | :lending         | :trifle(:dock_leaf)             | []
@@ -44,8 +44,8 @@ pub table Hitch   | delays: Handover | remedy: Remedy                  | needs: 
   smeared         | :returning       | :trifle(:rag)                   | [:see]
   burrs           | :returning       | :tool_of(:creature(:hedgehog))  | []
   napping         | :returning       | :tool_of(:creature(:wren))      | []
-  stuck_fast      | :returning       | :tool_of(:creature(:ant))       | []
-  moping          | :returning       | :tool_of(:creature(:cricket))   | []
+  stuck_fast      | :returning       | :tool_of(:creature(:ant))       | [:use_fingers]
+  moping          | :returning       | :tool_of(:creature(:cricket))   | [:use_fingers]
 }
 
 pub fn delaying(handover: Handover, helper: Helper) -> List<Trouble> {

@@ -40,7 +40,9 @@ pub fn World.trouble_needing(self, remedy: Remedy) -> Trouble? { @troubles[remed
 
 pub fn World.faces(self, trouble: Trouble) -> Bool { @trouble_needing(trouble.remedy()) == trouble }
 
-pub fn World.can(self, power: Power) -> Bool { not power.lost_to().any(trouble => @faces(trouble)) }
+pub fn World.can(self, power: Power) -> Bool {
+  not @troubles.any(faced => faced is some(trouble) and powers.taken_by(trouble) == power)
+}
 
 pub fn World.allows(self, needs: [Power]) -> Bool { needs.all(power => @can(power)) }
 

@@ -15,7 +15,7 @@ pub fn attempt(success: Str, remedy: Remedy, dice: Dice) -> Wording {
   dice.pick([
     Wording(
       success,
-      "she took a firm hold of {thing}",
+      "she set boldly to work with {thing}",
       "her first try only made matters worse",
       "she tried again, and this time {success}",
     ),
@@ -28,7 +28,7 @@ pub fn attempt(success: Str, remedy: Remedy, dice: Dice) -> Wording {
     Wording(
       success,
       "she got {thing} ready",
-      "she put out the tip of her tongue, as she did for all fiddly work",
+      "she put out the tip of her tongue, as she did for all serious work",
       "{success}, taking her time",
     ),
     Wording(

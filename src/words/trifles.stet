@@ -150,7 +150,7 @@ pub fn part_with(trifle: Trifle, served: Trouble, dice: Dice) -> Wording {
     return Wording(
       "she threw away what was left of {thing}",
       "there was not much left of {thing}",
-      "she decided that {thing} had done all that could be asked of it",
+      "she decided that {thing} had done its duty",
       "she tossed {thing} over her left shoulder",
     )
   }
