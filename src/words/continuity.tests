@@ -2,9 +2,11 @@
 import random
 import ../address { Address, Part }
 import ../events { Event }
+import ../gestures { Gesture }
 import ../places { Keeper, Land }
+import ../powers { Power }
 import ../sentence { Sentence, whole_tale }
-import ../snags
+import ../snags { Hitch, Snag }
 import ../tale { Tale }
 import ./reader { read_closely }
 import ./telling { tell }
@@ -46,7 +48,7 @@ test "the seeds that are read closely have every thief and every land" {
 
 test "a reader finds no contradiction in the first eight levels" {
   set_time_limit(120s)
-  read_closely(whole_tale(each(seeds)), [], 8)
+  _ = read_closely(whole_tale(each(seeds)), [], 8)
 }
 
 test "a reader finds no contradiction, wherever the digging leads" (seed: Int) {
@@ -55,8 +57,8 @@ test "a reader finds no contradiction, wherever the digging leads" (seed: Int) {
   // Errands nest in the middle part, so that's where troubles pile up.
   parts = [Part.first, :second, :second, :third]
   var rng = random.new(seed)
-  for depth in [6, 12, 24, 48] {
-    read_closely(whole_tale(seed), List.filled_by(depth, _ => parts[rng.below(parts.size)]), 4)
+  for depth in 6..=48 by 3 {
+    _ = read_closely(whole_tale(seed), List.filled_by(depth, _ => parts[rng.below(parts.size)]), 4)
   }
 }
 
@@ -68,7 +70,7 @@ test "she finds nothing in the wizard's study once she has fled from it" {
 test "whatever she finds on a journey is within her reach" {
   set_time_limit(120s)
   journey = each("1.1.3", "1.2.3", "1.3.3", "2.1.3", "2.3.3", "3.1.3", "3.2.3")
-  read_closely(whole_tale(each(seeds)), at(journey), 6)
+  _ = read_closely(whole_tale(each(seeds)), at(journey), 6)
 }
 
 test "she finds nothing under the boot scraper while she is up the ladder" {
@@ -80,7 +82,7 @@ test "she finds nothing under the boot scraper while she is up the ladder" {
 test "while she is off the ground, she does nothing on it" {
   set_time_limit(120s)
   (seed, climb) = each((2, "2.1.2.2"), (17, "2.1.2.2"), (1, "2.2.3"))
-  read_closely(whole_tale(seed), at(climb), 6)
+  _ = read_closely(whole_tale(seed), at(climb), 6)
 }
 
 test "she asks for no fan while she is blushing too hard to speak" {
@@ -100,7 +102,7 @@ test "she keeps silent through the cure of any setback that stops her speaking" 
   setback = each(snags.hindering(:speaking))
   cures = search(whole, 9, event => event == :overcome(setback))
   expect not cures.is_empty()
-  for cure in cures { read_closely(whole, cure, 4) }
+  for cure in cures { _ = read_closely(whole, cure, 4) }
 }
 
 test "she doesn't look under the hen with her eyes shut" {
@@ -115,10 +117,44 @@ test "she looks at nothing while a creature hides what she gave it" {
   whole = whole_tale(each(seeds))
   givings = search(whole, 8, event => event is :step(:part_with(_, :wish(_, _))))
   expect not givings.is_empty()
-  for giving in givings { read_closely(whole, giving, 7) }
+  for giving in givings { _ = read_closely(whole, giving, 7) }
 }
 
 test "she doesn't flex fingers that are as stiff as clothes pegs" {
   expect passage("3.3.3.2.2.2.1.1.2").contains("as stiff as clothes pegs")
   expect passage("3.3.3.2.2.2.1.2.1", 5).count("flexed her fingers") == 0
+}
+
+// Otherwise new words for a trouble could leave the reader with nothing to check.
+test "the reader notices each loss of a power, whether it's told whole or in beats" {
+  set_time_limit(120s)
+  whole = whole_tale(each(seeds))
+  (power, plight) = each(
+    (Power.speak, "she can't speak"),
+    (Power.see, "she can't see"),
+    (Power.use_fingers, "she can't use her fingers"),
+  )
+  losses =
+    search(whole, 7, event => event is :step(:meet(trouble)) and powers.taken_by(trouble) == power)
+  expect not losses.is_empty()
+  for loss in losses {
+    expect read_closely(whole, loss, 0).knows(plight)
+    expect read_closely(whole, loss + [:third], 0).knows(plight)
+  }
+}
+
+test "every setback and gesture turns up in the default tale" {
+  whole = whole_tale(1)
+  for snag in Snag.all {
+    expect not search(whole, 8, event => event == :overcome(:snag(snag))).is_empty()
+  }
+
+  for gesture in Gesture.all {
+    expect not search(whole, 8, event => event == :step(:pause(gesture))).is_empty()
+  }
+
+  for hitch in Hitch.all {
+    expect not search(whole, 8, event => event is :overcome(:hitch(met, _)) and met == hitch)
+      .is_empty()
+  }
 }

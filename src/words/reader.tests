@@ -163,6 +163,8 @@ pub type Reader { scene: Int, plights: Set<Int> }
 
 pub fn Reader.new() -> Reader { Reader { scene: 0, plights: Set() } }
 
+pub fn Reader.knows(self, plight: Str) -> Bool { @plights.any(at => plights[at].name == plight) }
+
 fn Reader.after_sentence(self, sentence: Sentence) -> Reader {
   line = Line(tell(sentence))
   var next = self
@@ -205,7 +207,7 @@ pub fn Reader.after_passage(self, sentence: Sentence, levels: Int) -> Reader {
 }
 
 // Reads the tale as far as a passage, and then that passage for this many levels.
-pub fn read_closely(whole: Sentence, address: [Part], levels: Int) {
+pub fn read_closely(whole: Sentence, address: [Part], levels: Int) -> Reader {
   var reader = Reader(), sentence = whole
   for part in address {
     _ = reader.after_sentence(sentence)
@@ -216,5 +218,5 @@ pub fn read_closely(whole: Sentence, address: [Part], levels: Int) {
     sentence = sentence.part(part)
   }
 
-  _ = reader.after_passage(sentence, levels)
+  reader.after_passage(sentence, levels)
 }

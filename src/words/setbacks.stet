@@ -210,7 +210,7 @@ fn hitch_words(hitch: Hitch, owner: Str, tool: Str) -> Setback {
       arises: "{owner} began to have second thoughts",
       cause: "{owner} remembered a cousin who had once lent something",
       effect: "the cousin had never seen it again, said {owner} darkly",
-      solved: "she brought {owner} round",
+      solved: "she put {owner} in a more generous mood",
       remedied: "she sweetened {owner} with a taste from the honey pot",
     }
     :smeared => Setback {
