@@ -1,24 +1,32 @@
 # Notes
 
 ## Open questions about the spec
-- **Is the button the bottom?** The spec says that the tale unfolds "down to the finding of a
-  button", and also that "any sentence" opens. Here there's no bottom: the great deeds dwindle to
-  the finding of buttons, and those sentences open too.
-- **Must all three parts be new?** The smallest actions, such as "she counted two", have nothing
-  left to split. Here one opens into itself, told again with a word such as "then", and either a
-  setback and its cure before it or a gesture on each side of it.
-- **Is there one tale, or many?** Here a run with no options always tells the same one, and
-  `--seed` picks another that starts from the same sentence.
+- **Does a sentence that sums up a climb leave her up there?** "She went up the ladder, and heaved
+  the latch open" (2.1.2.2 with seed 2) has to stay as it is, and doesn't say that she came down.
+  Here it counts as the whole climb, up and down, which is how it reads when it's opened.
 
 ## Rules that must always hold
-1. Any sentence opens into exactly three, which start where it started and end where it ended.
+1. Any sentence opens into exactly three, whatever state she's in. They start where it started and
+   end where it ended.
 2. However unevenly I open the tale, no sentence contradicts another: what each one needs is true
    by the time that I read it, and the miller's daughter still gets the crown.
 3. Anything borrowed is back with its owner before it's next needed, and before the tale ends.
 4. The order in which I open sentences makes no difference to the story.
 5. Folding a passage gives me back its sentence exactly, and leaves the rest of the tale alone.
+6. However unevenly I open the tale, she never does something that an earlier sentence has put out
+   of her power or her reach, until the tale has put that right. This goes by the English.
 
 ## Other rules that a reader would notice
+- The tale has no bottom. One of the smallest actions opens into itself, told again with a word such
+  as "then", and either a setback and its cure before it or a gesture on each side of it.
+- A journey may take her through places on the way, such as the bridge or the stair. `facts` names
+  them, and what she finds there is hidden there.
+- Hiccups, a blush and a lost voice stop her speaking, and she makes signs. Hair over her eyes, a
+  cobweb, a shadow and the fog stop her seeing, and she gropes and listens. Numbness and resin keep
+  her fingers from fine work. Other setbacks, such as a runny nose or a speck in one eye, only annoy.
+- A gesture or a setback that calls for a power that she has lost doesn't come up until it's back.
+- When she leaves the ground or shuts her eyes, she is down again, or has opened them, by the end of
+  that sentence.
 - Opening a sentence that's still hidden opens the passages around it. Opening one that's already
   open shows its three parts, and changes nothing in the tale.
 - Folding a passage forgets what was open inside it. Opening it again gives the same sentences.

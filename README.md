@@ -49,17 +49,37 @@ events, for every seed and at any depth:
   from the mill to her wearing the crown.
 - A tool is back with its owner before it's lent again, before she moves on, and at the end. She
   uses or returns one only while she has it.
+- Once a trouble has taken her speech, her sight or the use of her fingers, she makes no gesture and
+  cures no other setback that calls for it, until that trouble is put right. Which troubles take
+  each power, and which gestures and setbacks call for it, is listed by hand.
+- Whatever state she's in, there are gestures left for a sentence to open with.
 - Opening two sentences in either order gives the same tale.
 - Folding a passage brings back its own sentence, and every sentence outside it stays. Folding what
   you've just opened gives the tale that you had.
 
-The English is only tested: that it names the right helper, tool and place, that nobody appears away
-from home, and that no part reads the same as its whole. So are the commands and the page layout.
-Details that aren't among the facts, such as the state of her apron, are kept consistent only by how
-the sentences were written.
+The commands and the page layout are only tested.
+
+### How far the checks on the English reach
+Nothing about the English is proved. It's tested that it names the right helper, tool and place, that
+nobody appears away from home, and that no part reads the same as its whole. The tests also have a
+reader, which goes by the words and not by the tracked facts. It objects if she:
+- searches anywhere that she can't reach from where her journey last left her;
+- searches the ground or uses her feet while she's aloft, kneeling, lying, crawling or sunk;
+- speaks while she can't, looks while she can't see, or does fine work with numb or stuck fingers;
+- has dry feet after wetting them.
+
+It reads each passage both folded and open. It covers the first eight levels of seeds 1, 2 and 17,
+which have every thief and land, and goes four to seven levels into their journeys, three climbs,
+cures of her speech and gifts to creatures. In other tales it digs at random, up to 52 levels down.
+
+The reader only knows the phrases that are listed in src/words/reader.tests. A new way to say that
+she climbs, speaks or looks gets past it until that's added. Other details, such as the state of her
+apron, a pose in the middle of a gesture, or whether a hiding place was empty before, aren't checked
+at all.
 
 ## Where things are
 - src/events.stet and src/world.stet say what each event needs and changes, and src/unfold.stet how
-  it opens.
-- src/tale.stet and src/shape.stet keep what's open, and src/borrowing.stet states the rule on loans.
+  it opens. src/powers.stet says what a trouble keeps her from doing.
+- src/tale.stet and src/shape.stet keep what's open. src/borrowing.stet states the rule on loans, and
+  src/recovery.stet the rule on lost powers.
 - src/words/ has the story's English. src/session.stet answers the reader.
