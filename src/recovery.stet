@@ -50,14 +50,6 @@ proof fn one_sentence(sentence: Sentence, power: Power, trouble: Trouble) {
   require sentence.before.faces(trouble) and taken_by(trouble) == power
 
   claim not calls_for(sentence.event, power, trouble)
-
-  prove not sentence.before.can(power)
-
-  if sentence.event is :overcome(other) | :step(:remedy(other)) | :beat(:remedy(other), _)
-      and other != trouble {
-    prove sentence.before.with_trouble(other, false).faces(trouble)
-    prove not sentence.before.with_trouble(other, false).can(power)
-  }
 }
 
 proof fn is_still_faced(sentences: [Sentence], trouble: Trouble, from: Int, to: Int) {
