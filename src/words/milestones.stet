@@ -66,7 +66,7 @@ fn leaving(place: Place) -> (Str, Str, Str) {
     :cave_mouth => (
       "she followed the tunnel down",
       "she ducked in under the rock",
-      "she felt her way along a wall that grew warmer at every step",
+      "she felt her way along a wall that grew warmer at every step, until it glowed",
     )
     :dragons_den => (
       "she crawled out with the crown around her neck",
@@ -132,7 +132,7 @@ fn taking_the_crown(keeper: Keeper) -> Wording {
     :wizard => Wording(
       "she lifted the crown down from the wizard's shelf",
       "she built a stack of spell books under the shelf, and the bottom one grumbled",
-      "she climbed the stack, and came down again with a jar of pickled thunder that was in the way",
+      "she climbed the stack, and came down again with a jar of pickled thunder by mistake",
       "she went up once more, took the crown, and climbed down with it",
     )
   }
