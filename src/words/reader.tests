@@ -110,46 +110,66 @@ fn clumsy(take begins: List<Text>, take ends: List<Text>) -> Plight {
   Plight { name: "she can't use her fingers", begins, ends, rules_out }
 }
 
-// A sentence in small letters, with no stops, and a space on each side of every word.
+// A sentence in small letters, with a space on each side of every word and every stop.
 data Line { words: Text }
 
 fn Line.new(text: Str) -> Line {
-  Line { words: " {text.lower_ascii().replace(",", "").trim_suffix(".")} " }
+  var words = " "
+  for letter in text.chars {
+    if letter is ',' | '.' | ';' | ':' | '!' | '?' { words.push(' ') }
+    words.push_char(letter.lower_ascii())
+  }
+
+  Line { words: words + " " }
 }
 
 fn Line.says_any(self, phrases: [Text]) -> Bool {
   phrases.any(phrase => @words.contains(" {phrase} "))
 }
 
-// Whatever is done after a "she" is taken to be her doing, unless it comes straight after another.
-fn Line.has_her_do_any(self, deeds: [Text]) -> Bool {
-  deeds.any(deed => {
-    (before, some(_)) = @words.cut_text(" {deed} ") else return false
-    is_another = before.ends_with(" who")
-      or before.ends_with(" grandmother would have")
-      or Creature.all.any(creature => before.ends_with(creature.title))
-    "{before} ".contains(" she ") and not is_another
-  })
+// Where each mention of any of the phrases starts, at the space in front of it.
+fn Line.mentions(self, phrases: [Text]) -> List<Int> {
+  var starts = List<Int>()
+  for phrase in phrases {
+    var from = 0
+    while @words[from..].find_bytes(" {phrase} ") is some(distance) {
+      starts.push(from + distance)
+      from += distance + 1
+    }
+  }
+
+  starts
 }
 
-expect Line("She took the fan, and said so.").has_her_do_any(["said"])
-expect not Line("She bowed, and the moth said so.").has_her_do_any(["said"])
+// Whatever is done after a "she" is taken to be her doing, unless it comes straight after another.
+fn is_her_doing(before: Str) -> Bool {
+  is_another = before.ends_with(" who")
+    or before.ends_with(" grandmother would have")
+    or Creature.all.any(creature => before.ends_with(creature.title))
+  "{before} ".contains(" she ") and not is_another
+}
 
-// Where the last mention of any of the phrases starts.
-fn Line.last_mention(self, phrases: [Text]) -> Int? {
-  phrases
-    .filter_map(phrase => {
-      (before, some(_)) = @words.cut_last_text(" {phrase} ") else return none
-      Int(before.size)
-    })
-    .max()
+fn Line.has_her_do_any(self, deeds: [Text]) -> Bool {
+  @mentions(deeds).any(at => is_her_doing(@words[..at]))
+}
+
+fn has_her_say(text: Str) -> Bool { Line(text).has_her_do_any(["said"]) }
+
+test has_her_say {
+  "She took the fan, and said so."                           => true
+  "The moth said no, and she said please."                   => true
+  "She bowed to the moth, who said no, and she said please." => true
+  "She bowed to the moth, said please, and took the fan."    => true
+  "She said: please!"                                        => true
+  "She bowed, and the moth said so."                         => false
+  "She bowed to the moth, who said no, and the toad said yes." => false
 }
 
 // A sentence about a journey leaves her in the last scene that it names.
 fn Line.destination(self) -> Int {
   named = List
     .filled_by(scenes.size, at => at)
-    .filter_map(at => (try @last_mention(scenes[at].signs), at))
+    .filter_map(at => (try @mentions(scenes[at].signs).max(), at))
   (_, scene) = named.max() else panic("the reader can't tell where this leaves her:{@words}")
   scene
 }
