@@ -174,6 +174,26 @@ fn Line.destination(self) -> Int {
   scene
 }
 
+// She does what the plight rules out, before any words in the line have put it right.
+fn Plight.is_ignored_by(self, line: Line) -> Bool {
+  end = line.mentions(@ends).min() else return line.has_her_do_any(@rules_out)
+  Line { words: line.words[..end + 1] }.has_her_do_any(@rules_out)
+}
+
+// The line's last word on the matter decides.
+fn Plight.holds_after(self, line: Line, held_before: Bool) -> Bool {
+  end = line.mentions(@ends).max() else return held_before or line.says_any(@begins)
+  line.mentions(@begins).any(start => start > end)
+}
+
+test "the reader goes by the order of the words within a sentence" {
+  hiccups = speechless(["got the hiccups"], ["her hiccups"])
+  expect hiccups.is_ignored_by(Line("She said thank you, and got rid of her hiccups."))
+  expect not hiccups.is_ignored_by(Line("She got rid of her hiccups, and said thank you."))
+  expect hiccups.holds_after(Line("She lost her hiccups, and got the hiccups again."), true)
+  expect not hiccups.holds_after(Line("She got the hiccups, and lost her hiccups."), false)
+}
+
 fn object_to(sentence: Sentence, reason: Str) {
   panic("{address.format(sentence.address)} reads \"{tell(sentence)}\", but {reason}")
 }
@@ -198,13 +218,12 @@ fn Reader.after_sentence(self, sentence: Sentence) -> Reader {
   }
 
   for at, plight in plights {
-    if line.says_any(plight.begins) { next.plights.add(at) }
-    if not next.plights.has(at) { continue }
-
-    if line.says_any(plight.ends) {
+    was_in_it = @plights.has(at)
+    if was_in_it and plight.is_ignored_by(line) { object_to(sentence, plight.name) }
+    if plight.holds_after(line, was_in_it) {
+      next.plights.add(at)
+    } else {
       next.plights.swap_remove(at)
-    } else if @plights.has(at) and line.has_her_do_any(plight.rules_out) {
-      object_to(sentence, plight.name)
     }
   }
 
