@@ -9,6 +9,17 @@ pub table Part | number: Int {
 // The whole tale's address is empty, and is written 0.
 pub type Address = List<Part>
 
+// A passage counts as being within itself.
+pub spec fn is_within(inner: [Part], outer: [Part]) -> Bool {
+  outer.size == 0 or (inner.size > 0 and inner[0] == outer[0] and is_within(inner[1..], outer[1..]))
+}
+
+// The first passage is over before the second begins.
+pub spec fn precedes(a: [Part], b: [Part]) -> Bool {
+  if a.size == 0 or b.size == 0 { return false }
+  if a[0] == b[0] { precedes(a[1..], b[1..]) } else { a[0].number < b[0].number }
+}
+
 // Reads "0", "2.1", or "21" for short.
 pub fn parse(text: Str) -> Address? {
   var address = List<Part>()

@@ -27,6 +27,7 @@ pub fn Sentence.after(self) -> World { @event.after(@before) }
 
 // The whole story, in one sentence.
 pub fn whole_tale(seed: Int) -> Sentence {
+  claim result.address.is_empty()
   claim result.before == World.beginning(result.before.keeper)
   claim result.after() == World.ending(result.before.keeper)
 
@@ -44,6 +45,9 @@ pub fn Sentence.parts(self) -> (Sentence, Sentence, Sentence) {
   claim result.1.before == result.0.after()
   claim result.2.before == result.1.after()
   claim result.2.after() == @after()
+  claim result.0.address == @address + [:first]
+  claim result.1.address == @address + [:second]
+  claim result.2.address == @address + [:third]
 
   events = unfold(@event, @before, @dice, @is_retold)
   first = @child(:first, events.0, @before)
@@ -72,6 +76,8 @@ pub fn Sentence.part(self, part: Part) -> Sentence {
 
 // The sentence at an address that is counted from this one.
 pub fn Sentence.descendant(self, address: [Part]) -> Sentence {
+  claim result.address == @address + address
+
   [part, ..] = address else return self
   @part(part).descendant(address[1..])
 }

@@ -1,5 +1,5 @@
 // Which passages of a tale the reader has opened.
-import ./address { Part }
+import ./address { Part, is_within, precedes }
 
 pub type Shape = folded | unfolded(Shape, Shape, Shape)
 
@@ -11,6 +11,12 @@ pub fn Shape.part(self, part: Part) -> Shape {
     :second => second
     :third => third
   }
+}
+
+// What's open inside one passage.
+pub fn Shape.at(self, address: [Part]) -> Shape {
+  [part, ..] = address else return self
+  @part(part).at(address[1..])
 }
 
 fn Shape.with_part(self, part: Part, take inner: Shape) -> Shape {
@@ -30,6 +36,66 @@ pub fn Shape.is_open(self, address: [Part]) -> Bool {
 pub spec fn Shape.shows(self, address: [Part]) -> Bool {
   [part, ..] = address else return self is :folded
   self is not :folded and @part(part).shows(address[1..])
+}
+
+// The passage is inside a folded one.
+pub spec fn Shape.hides(self, address: [Part]) -> Bool {
+  address.size > 0 and (self is :folded or @part(address[0]).hides(address[1..]))
+}
+
+// The addresses of the sentences that show: all of them, once each, and in the story's order.
+pub spec fn Shape.showing(self) -> [[Part]] {
+  claim result.size > 0
+  claim every address in result { @shows(address) }
+  claim every i in 1..result.size { precedes(result[i - 1], result[i]) }
+
+  :unfolded(first, second, third) = self else return [[]]
+  inside([:first], first.showing())
+    + inside([:second], second.showing())
+    + inside([:third], third.showing())
+}
+
+pub spec fn inside(passage: [Part], addresses: [[Part]]) -> [[Part]] {
+  addresses.map(address => passage + address)
+}
+
+pub proof fn none_is_left_out(shape: Shape, address: [Part]) {
+  claim shape.showing().has(address) == shape.shows(address)
+
+  if address.size > 0 { none_is_left_out(shape.part(address[0]), address[1..]) }
+}
+
+// Unless it's hidden, a passage reads the same by itself as it does in the whole tale.
+pub proof fn a_passage_is_its_share_of_the_tale(shape: Shape, address: [Part]) {
+  require not shape.hides(address)
+
+  claim inside(address, shape.at(address).showing())
+    == shape.showing().filter(other => is_within(other, address))
+
+  if address.size > 0 {
+    a_passage_is_its_share_of_the_tale(shape.part(address[0]), address[1..])
+    within_one_part(:first, shape.part(:first).showing(), address)
+    within_one_part(:second, shape.part(:second).showing(), address)
+    within_one_part(:third, shape.part(:third).showing(), address)
+    prove inside([address[0]], inside(address[1..], shape.at(address).showing()))
+      == inside(address, shape.at(address).showing())
+  }
+}
+
+proof fn within_one_part(part: Part, addresses: [[Part]], address: [Part]) {
+  require address.size > 0
+
+  claim inside([part], addresses).filter(other => is_within(other, address))
+    == if part == address[0] {
+      inside([part], addresses.filter(other => is_within(other, address[1..])))
+    } else {
+      []
+    }
+
+  if addresses.size > 0 {
+    prove inside([part], addresses) == [[part] + addresses[0]] + inside([part], addresses[1..])
+    within_one_part(part, addresses[1..], address)
+  }
 }
 
 // Opens the passage, and any folded ones around it.
@@ -88,10 +154,6 @@ pub proof fn folding_shows_the_sentence(shape: Shape, address: [Part]) {
   if address.size > 0 {
     folding_shows_the_sentence(shape.part(address[0]), address[1..])
   }
-}
-
-spec fn is_within(inner: [Part], outer: [Part]) -> Bool {
-  outer.size == 0 or (inner.size > 0 and inner[0] == outer[0] and is_within(inner[1..], outer[1..]))
 }
 
 pub proof fn folding_leaves_the_rest_alone(shape: Shape, address: [Part], other: [Part]) {

@@ -1,11 +1,12 @@
 // A tale at its current, uneven depth.
 import ./address { Part }
 import ./sentence { Sentence, whole_tale }
-import ./shape { Shape }
+import ./shape { Shape, inside }
 import ./world { World }
 
 // Only the shape changes. The sentences are worked out afresh whenever they're read.
 pub type Tale { whole: Sentence, pub readonly shape: Shape }
+  claim @whole.address.is_empty()
   claim @whole.before == World.beginning(@whole.before.keeper)
   claim @whole.after() == World.ending(@whole.before.keeper)
 
@@ -26,7 +27,11 @@ pub fn Tale.fold(edit self, address: [Part]) {
 pub fn Tale.deepen(edit self, address: [Part]) { @shape = @shape.deepened(address) }
 
 // The sentence at an address, whether or not the reader has come to it.
-pub fn Tale.sentence_at(self, address: [Part]) -> Sentence { @whole.descendant(address) }
+pub fn Tale.sentence_at(self, address: [Part]) -> Sentence {
+  claim result.address == address
+
+  @whole.descendant(address)
+}
 
 // Each sentence starts in the world that the one before it left.
 spec fn leads(sentences: [Sentence], from: World, to: World) -> Bool {
@@ -41,18 +46,39 @@ spec fn leads(sentences: [Sentence], from: World, to: World) -> Bool {
 pub fn Tale.sentences(self) -> List<Sentence> {
   claim leads(result, World.beginning(@whole.before.keeper), World.ending(@whole.before.keeper))
 
-  read_passage(@whole, @shape)
+  // They're just the ones that show, and each is the sentence that its number always has.
+  claim result.map(sentence => sentence.address) == @shape.showing()
+  claim every sentence in result { sentence == @sentence_at(sentence.address) }
+
+  sentences = read_passage(@whole, @shape)
+  prove every at, sentence in sentences { sentence == @sentence_at(sentence.address) } by {
+    what_is_read_shows(@whole, @shape, at, sentence.address)
+  }
+
+  sentences
 }
 
 // The sentences that stand in the place of one passage.
 pub fn Tale.passage(self, address: [Part]) -> List<Sentence> {
-  var shape = @shape
-  for part in address { shape = shape.part(part) }
-  read_passage(@sentence_at(address), shape)
+  claim result.map(sentence => sentence.address) == inside(address, @shape.at(address).showing())
+  claim every sentence in result {
+    if @sentence_at(sentence.address) returns numbered { sentence == numbered }
+  }
+
+  sentences = read_passage(@sentence_at(address), @shape.at(address))
+  prove every at, sentence in sentences {
+    if @sentence_at(sentence.address) returns numbered { sentence == numbered }
+  } by {
+    a_passage_keeps_its_sentences(@whole, address, @shape.at(address), at, sentence.address)
+  }
+
+  sentences
 }
 
 fn read_passage(sentence: Sentence, shape: Shape) -> List<Sentence> {
   claim leads(result, sentence.before, sentence.after())
+  claim result.size == shape.showing().size
+  claim every at, read in result { read.address == sentence.address + shape.showing()[at] }
 
   :unfolded(first, second, third) = shape else return [sentence]
   parts = sentence.parts()
@@ -67,5 +93,44 @@ pub proof fn what_shows_is_read(sentence: Sentence, shape: Shape, address: [Part
 
   if address.size > 0 {
     what_shows_is_read(sentence.part(address[0]), shape.part(address[0]), address[1..])
+  }
+}
+
+proof fn what_is_read_shows(sentence: Sentence, shape: Shape, at: Int, address: [Part]) {
+  require shape.showing().get(at) == address
+
+  claim read_passage(sentence, shape)[at] == sentence.descendant(address)
+
+  if shape is :unfolded(first, second, third) {
+    one = first.showing().size
+    two = one + second.showing().size
+    if at < one {
+      prove address[0] == :first and address[1..] == first.showing()[at]
+      what_is_read_shows(sentence.part(:first), first, at, address[1..])
+    } else if at < two {
+      prove address[0] == :second and address[1..] == second.showing()[at - one]
+      what_is_read_shows(sentence.part(:second), second, at - one, address[1..])
+    } else {
+      prove address[0] == :third and address[1..] == third.showing()[at - two]
+      what_is_read_shows(sentence.part(:third), third, at - two, address[1..])
+    }
+  }
+}
+
+proof fn a_passage_keeps_its_sentences(
+  whole: Sentence,
+  passage: [Part],
+  shape: Shape,
+  at: Int,
+  address: [Part],
+) {
+  require 0 <= at < shape.showing().size and address == passage + shape.showing()[at]
+
+  claim read_passage(whole.descendant(passage), shape)[at] == whole.descendant(address)
+
+  if passage.size > 0 {
+    a_passage_keeps_its_sentences(whole.part(passage[0]), passage[1..], shape, at, address[1..])
+  } else {
+    what_is_read_shows(whole, shape, at, address)
   }
 }
