@@ -1,0 +1,132 @@
+// What opening and folding do to the sentences that show. Tale.sentences claims that those are just
+// the ones that are read. Nothing here runs.
+part of shape
+
+pub proof fn a_passage_is_hidden_or_shows_or_is_open(shape: Shape, address: [Part]) {
+  claim shape.is_open(address) == not (shape.hides(address) or shape.shows(address))
+  claim not (shape.hides(address) and shape.shows(address))
+
+  if address.size > 0 {
+    a_passage_is_hidden_or_shows_or_is_open(shape.part(address[0]), address[1..])
+  }
+}
+
+pub proof fn none_is_left_out(shape: Shape, address: [Part]) {
+  claim shape.showing().has(address) == shape.shows(address)
+
+  if address.size > 0 { none_is_left_out(shape.part(address[0]), address[1..]) }
+}
+
+// Unless it's hidden, a passage reads the same by itself as it does in the whole tale.
+pub proof fn a_passage_is_its_share_of_the_tale(shape: Shape, address: [Part]) {
+  require not shape.hides(address)
+
+  claim inside(address, shape.at(address).showing())
+    == shape.showing().filter(other => is_within(other, address))
+
+  if address.size > 0 {
+    a_passage_is_its_share_of_the_tale(shape.part(address[0]), address[1..])
+    within_one_part(:first, shape.part(:first).showing(), address)
+    within_one_part(:second, shape.part(:second).showing(), address)
+    within_one_part(:third, shape.part(:third).showing(), address)
+    prove inside([address[0]], inside(address[1..], shape.at(address).showing()))
+      == inside(address, shape.at(address).showing())
+  }
+}
+
+proof fn within_one_part(part: Part, addresses: [[Part]], address: [Part]) {
+  require address.size > 0
+
+  claim inside([part], addresses).filter(other => is_within(other, address))
+    == if part == address[0] {
+      inside([part], addresses.filter(other => is_within(other, address[1..])))
+    } else {
+      []
+    }
+
+  if addresses.size > 0 {
+    prove inside([part], addresses) == [[part] + addresses[0]] + inside([part], addresses[1..])
+    within_one_part(part, addresses[1..], address)
+  }
+}
+
+pub proof fn order_of_opening_is_ignored(shape: Shape, a: [Part], b: [Part]) {
+  claim shape.opened(a).opened(b) == shape.opened(b).opened(a)
+
+  if a.size > 0 and b.size > 0 {
+    order_of_opening_is_ignored(shape.part(a[0]), a[1..], b[1..])
+  }
+}
+
+pub proof fn opening_shows_the_parts(shape: Shape, address: [Part], part: Part) {
+  require shape.shows(address)
+
+  claim shape.opened(address).shows(address + [part])
+
+  if address.size > 0 {
+    opening_shows_the_parts(shape.part(address[0]), address[1..], part)
+  }
+}
+
+// The three parts take the sentence's place, and nothing else comes or goes.
+pub proof fn opening_changes_one_sentence(shape: Shape, address: [Part], other: [Part]) {
+  require shape.shows(address)
+
+  claim shape.opened(address).shows(other)
+    == if is_within(other, address) { other.size == address.size + 1 } else { shape.shows(other) }
+
+  if address.size > 0 and other.size > 0 {
+    opening_changes_one_sentence(shape.part(address[0]), address[1..], other[1..])
+  }
+}
+
+// This holds for a hidden sentence too.
+pub proof fn opening_leaves_the_rest_alone(shape: Shape, address: [Part], other: [Part]) {
+  claim shape.opened(address).is_open(other) == (shape.is_open(other) or is_within(address, other))
+  claim if shape.shows(other) and not is_within(address, other) {
+    shape.opened(address).shows(other)
+  }
+
+  if address.size > 0 and other.size > 0 {
+    opening_leaves_the_rest_alone(shape.part(address[0]), address[1..], other[1..])
+  }
+}
+
+pub proof fn opening_again_changes_nothing(shape: Shape, address: [Part]) {
+  require shape.is_open(address)
+
+  claim shape.opened(address) == shape
+
+  if address.size > 0 {
+    opening_again_changes_nothing(shape.part(address[0]), address[1..])
+  }
+}
+
+pub proof fn folding_undoes_opening(shape: Shape, address: [Part]) {
+  require shape.shows(address)
+
+  claim shape.opened(address).folded_at(address) == shape
+
+  if address.size > 0 { folding_undoes_opening(shape.part(address[0]), address[1..]) }
+}
+
+// This holds however much has been opened inside the passage.
+pub proof fn folding_shows_the_sentence(shape: Shape, address: [Part]) {
+  require shape.is_open(address)
+
+  claim shape.folded_at(address).shows(address)
+
+  if address.size > 0 {
+    folding_shows_the_sentence(shape.part(address[0]), address[1..])
+  }
+}
+
+pub proof fn folding_leaves_the_rest_alone(shape: Shape, address: [Part], other: [Part]) {
+  require not is_within(other, address)
+
+  claim shape.folded_at(address).shows(other) == shape.shows(other)
+
+  if address.size > 0 and other.size > 0 and address[0] == other[0] {
+    folding_leaves_the_rest_alone(shape.part(address[0]), address[1..], other[1..])
+  }
+}
