@@ -1,5 +1,5 @@
-// What opening and folding do to the sentences that show. Tale.sentences claims that those are just
-// the ones that are read. Nothing here runs.
+// What opening, folding and deepening do to the sentences that show. Tale.sentences claims that
+// those are just the ones that are read. Nothing here runs.
 part of shape
 
 pub proof fn a_passage_is_hidden_or_shows_or_is_open(shape: Shape, address: [Part]) {
@@ -129,4 +129,46 @@ pub proof fn folding_leaves_the_rest_alone(shape: Shape, address: [Part], other:
   if address.size > 0 and other.size > 0 and address[0] == other[0] {
     folding_leaves_the_rest_alone(shape.part(address[0]), address[1..], other[1..])
   }
+}
+
+// A part shows afterward just when its sentence did before.
+pub proof fn deepening_opens_each_sentence_once(
+  shape: Shape,
+  address: [Part],
+  other: [Part],
+  part: Part,
+) {
+  require not shape.hides(address) and is_within(other, address)
+
+  claim shape.deepened(address).shows(other + [part]) == shape.shows(other)
+
+  if other.size > 0 {
+    deepening_opens_each_sentence_once(shape.part(other[0]), rest(address), other[1..], part)
+  }
+}
+
+pub proof fn deepening_leaves_the_rest_alone(shape: Shape, address: [Part], other: [Part]) {
+  require not shape.hides(address) and not is_within(other, address)
+
+  claim shape.deepened(address).shows(other) == shape.shows(other)
+
+  if other.size > 0 and address[0] == other[0] {
+    deepening_leaves_the_rest_alone(shape.part(address[0]), address[1..], other[1..])
+  }
+}
+
+// This covers the hidden passages, which the two above leave out.
+pub proof fn deepening_a_folded_passage_opens_it(shape: Shape, address: [Part]) {
+  require not shape.is_open(address)
+
+  claim shape.deepened(address) == shape.opened(address)
+
+  if address.size > 0 {
+    deepening_a_folded_passage_opens_it(shape.part(address[0]), address[1..])
+  }
+}
+
+// Deepening the whole of a passage deepens the whole of each of its parts.
+spec fn rest(address: [Part]) -> [Part] {
+  if address.size > 0 { address[1..] } else { address }
 }

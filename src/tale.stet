@@ -24,7 +24,11 @@ pub fn Tale.fold(edit self, address: [Part]) {
   @shape = @shape.folded_at(address)
 }
 
-pub fn Tale.deepen(edit self, address: [Part]) { @shape = @shape.deepened(address) }
+pub fn Tale.deepen(edit self, address: [Part]) {
+  claim self == Tale { ..old self, shape: (old @shape).deepened(address) }
+
+  @shape = @shape.deepened(address)
+}
 
 // The sentence at an address, whether or not the reader has come to it.
 pub fn Tale.sentence_at(self, address: [Part]) -> Sentence {
