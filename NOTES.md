@@ -4,6 +4,9 @@
 - **Does a sentence that sums up a climb leave her up there?** "She went up the ladder, and heaved
   the latch open" (2.1.2.2 with seed 2) has to stay as it is, and doesn't say that she came down.
   Here it counts as the whole climb, up and down, which is how it reads when it's opened.
+- **Does "a different order gives the same story" mean the same depth too, with `more`?** Here it
+  doesn't. `more` opens whatever shows at the time, so `1` and then `more` goes deeper than `more`
+  and then `1`. Each number has the same sentence either way.
 
 ## Rules that must always hold
 1. Any sentence opens into exactly three, whatever state she's in. They start where it started and

@@ -1,7 +1,8 @@
 // A conversation with a reader: one line in, some lines out.
 import ./address { Address, Part }
-import ./commands { Mistake }
+import ./commands { Command, Mistake }
 import ./page
+import ./shape { Shape }
 import ./tale { Tale }
 
 pub type Session { tale: Tale, last_opened: Address }
@@ -13,8 +14,25 @@ pub fn Session.greeting(self) -> List<Text> {
     + ["", "Type a sentence's number to ask how it happened, or \"help\" for more."]
 }
 
+spec fn shape_after(command: Command, shape: Shape) -> Shape {
+  match command {
+    :open(address) => shape.opened(address)
+    :more(address) => shape.deepened(address)
+    :fold(address) => if shape.is_open(address) { shape.folded_at(address) } else { shape }
+    :facts(_) | :list | :print | :help | :nothing | :quit => shape
+  }
+}
+
 // Returns none if the reader wants to leave.
 pub fn Session.reply(edit self, line: Str) -> List<Text>? {
+  // Nothing that's typed changes the story, so nor can the order in which it's typed.
+  claim @tale.is_same_story(old @tale)
+  claim if commands.parse(line, old @last_opened) returns typed {
+    @tale.shape == shape_after(typed, old @tale.shape)
+  }
+
+  claim if commands.parse(line, old @last_opened) fails _ { self == old self }
+
   command = commands.parse(line, @last_opened) catch mistake { return [explain(mistake)] }
   match command {
     :open(address) => @open(address)

@@ -172,3 +172,40 @@ pub proof fn deepening_a_folded_passage_opens_it(shape: Shape, address: [Part]) 
 spec fn rest(address: [Part]) -> [Part] {
   if address.size > 0 { address[1..] } else { address }
 }
+
+// A hidden passage is left out, since the other `more` may bring it to light first.
+pub proof fn order_of_deepening_is_ignored(shape: Shape, a: [Part], b: [Part]) {
+  require not shape.hides(a) and not shape.hides(b)
+
+  claim shape.deepened(a).deepened(b) == shape.deepened(b).deepened(a)
+
+  if a.size == 0 {
+    deepening_the_whole_can_wait(shape, b)
+  } else if b.size == 0 {
+    deepening_the_whole_can_wait(shape, a)
+  } else if a[0] == b[0] {
+    order_of_deepening_is_ignored(shape.part(a[0]), a[1..], b[1..])
+  }
+}
+
+proof fn deepening_the_whole_can_wait(shape: Shape, address: [Part]) {
+  require not shape.hides(address)
+
+  claim shape.deepened([]).deepened(address) == shape.deepened(address).deepened([])
+
+  if address.size > 0 {
+    deepening_the_whole_can_wait(shape.part(address[0]), address[1..])
+  }
+}
+
+// Where neither passage is inside the other, it doesn't matter whether they're hidden.
+pub proof fn order_is_ignored_in_separate_passages(shape: Shape, a: [Part], b: [Part]) {
+  require not is_within(a, b) and not is_within(b, a)
+
+  claim shape.deepened(a).opened(b) == shape.opened(b).deepened(a)
+  claim shape.deepened(a).deepened(b) == shape.deepened(b).deepened(a)
+
+  if a[0] == b[0] {
+    order_is_ignored_in_separate_passages(shape.part(a[0]), a[1..], b[1..])
+  }
+}

@@ -30,6 +30,9 @@ pub fn Tale.deepen(edit self, address: [Part]) {
   @shape = @shape.deepened(address)
 }
 
+// The two have the same sentence at every address, though they may be open to different depths.
+pub spec fn Tale.is_same_story(self, other: Tale) -> Bool { @whole == other.whole }
+
 // The sentence at an address, whether or not the reader has come to it.
 pub fn Tale.sentence_at(self, address: [Part]) -> Sentence {
   claim result.address == address
