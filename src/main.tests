@@ -51,6 +51,36 @@ test "mistakes are explained, and the session goes on until quit" with scenarios
   })
 }
 
+table Typed | line: Str {
+  open      | "2.1"
+  dig       | ".3"
+  more      | "more .1"
+  fold      | "fold"
+  facts     | "facts"
+  list      | "list"
+  print     | "print"
+  blank     | ""
+  mistake   | "4"
+  quit      | "q"
+}
+
+type Lines = List<Typed> where it.size <= 12
+
+test "the program prints each reply of a session, with either kind of line ending" (
+  seed: i32,
+  lines: Lines,
+  has_returns: Bool,
+) with scenarios {
+  var session = Session.new(seed), expected = ""
+  for typed in lines {
+    reply = session.reply(typed.line) else break
+    if typed != :blank { expected.add("{reply.join("\n")}\n\n") }
+  }
+
+  input = lines.map(typed => typed.line).join(if has_returns { "\r\n" } else { "\n" })
+  with_tool(() => { expect replies(input, "--seed {seed}") == expected })
+}
+
 test "options" with scenarios {
   with_tool(() => {
     expect run_command("--seed -7") == CommandResult { stdout: greeting }
