@@ -41,6 +41,10 @@ pub fn whole_tale(seed: Int) -> Sentence {
 }
 
 pub fn Sentence.parts(self) -> (Sentence, Sentence, Sentence) {
+  // Any sentence opens, whatever state she's in.
+  claim never panics
+  claim terminates
+
   claim result.0.before == @before
   claim result.1.before == result.0.after()
   claim result.2.before == result.1.after()

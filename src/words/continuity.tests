@@ -51,6 +51,20 @@ test "a reader finds no contradiction in the first eight levels" {
   _ = read_closely(whole_tale(each(seeds)), [], 8)
 }
 
+// There are three thieves, and 5 * 4 * 3 ways to choose her three lands.
+test "a reader can follow her road in each of the 180 plots" {
+  set_time_limit(120s)
+  var plots = Set<(Keeper, Event)>()
+  for seed in 0..3000 {
+    whole = whole_tale(seed)
+    plot = (whole.before.keeper, whole.event)
+    if not plots.has(plot) { _ = read_closely(whole, [], 4) }
+    plots.add(plot)
+  }
+
+  expect plots.size == 180
+}
+
 test "a reader finds no contradiction, wherever the digging leads" (seed: Int) {
   set_time_limit(120s)
 
