@@ -89,7 +89,7 @@ fn speechless(take begins: List<Text>, take ends: List<Text>) -> Plight {
     "asked", "said", "called", "promised", "talked", "persuaded", "told", "spoke", "thanked",
     "with thanks", "agreed", "answered", "explained", "begged", "whispered", "shouted", "cried",
     "admit", "pointed out", "counted", "hummed", "sang", "tried a word", "chose her words",
-    "her voice back",
+    "her voice back", "cleared her throat",
   ]
   Plight { name: "she can't speak", begins, ends, rules_out }
 }
@@ -97,7 +97,8 @@ fn speechless(take begins: List<Text>, take ends: List<Text>) -> Plight {
 fn sightless(take begins: List<Text>, take ends: List<Text>) -> Plight {
   rules_out: List<Text> = [
     "looked", "saw", "glanced", "peered", "peeped", "stared", "watched", "noticed", "spied",
-    "spotted", "read", "made out", "hunted out", "caught the", "shone",
+    "spotted", "read", "made out", "hunted out", "caught the", "shone", "tacked",
+    "with the tweezers",
   ]
   Plight { name: "she can't see", begins, ends, rules_out }
 }
