@@ -43,21 +43,42 @@ Commands can come from a pipe too. This ends with the tale in 81 sentences:
 Behind each sentence is an event, which needs and changes a few facts: where she is, who has the
 crown, what she has yet to put right, and what she has borrowed or found. These are proved of the
 events, for every seed and at any depth:
-- The three parts of a sentence start where it started, follow on from each other, and end where it
-  ended.
+- Any sentence opens. Its three parts start where it started, follow on from each other, and end
+  where it ended.
 - However the tale is opened, what each sentence needs is true when it's reached, and the tale leads
   from the mill to her wearing the crown.
 - A tool is back with its owner before it's lent again, before she moves on, and at the end. She
-  uses or returns one only while she has it.
+  uses or returns one only while she has it, and a person lends it and takes it back only at home.
+- A trouble is cured only after it has struck, doesn't strike again until then, and is cured before
+  she moves on. She uses a trifle only between finding it and parting with it. She is crowned only
+  after she has taken the crown.
 - Once a trouble has taken her speech, her sight or the use of her fingers, she makes no gesture and
   cures no other setback that calls for it, until that trouble is put right. Which troubles take
   each power, and which gestures and setbacks call for it, is listed by hand.
 - Whatever state she's in, there are gestures left for a sentence to open with.
-- Opening two sentences in either order gives the same tale.
-- Folding a passage brings back its own sentence, and every sentence outside it stays. Folding what
-  you've just opened gives the tale that you had.
 
-The commands and the page layout are only tested.
+These are proved of opening and folding:
+- The tale as it stands is just the sentences that show, once each and in order. A passage that
+  isn't hidden is just its own share of them.
+- Nothing that you type changes which sentence a number has. Only `open`, `more` and `fold` change
+  what's open, and a mistaken command changes nothing.
+- Opening a sentence that shows puts its three parts in its place, and leaves the others alone.
+  Opening a hidden one also opens the passages around it, and no others. Opening one that's open
+  changes nothing.
+- `more` opens each sentence that shows in its passage by one level, and leaves the others alone. On
+  a hidden passage, it opens what `open` would.
+- Opening two sentences in either order gives the same tale. So do two `more`s on passages that
+  aren't hidden, and a `more` with an `open` or another `more` if neither passage is inside the
+  other. Otherwise the depth can differ, since `more` goes by what shows at the time.
+- Folding a passage brings back its own sentence, and every sentence outside it stays. Opening a
+  sentence that shows and then folding it gives the tale that you had.
+
+The proofs start from a command that has been understood, and stop at the list of sentences. They
+don't cover running out of memory or stack. The rest is only tested:
+- How a line is understood, which passage was opened last, what each command prints, and the page
+  layout. Random sessions of mixed commands are compared, reply by reply, with a plain model.
+- The wording of `facts`. It's read back by key words, and has to say all that's tracked and nothing
+  else, for every place, trouble, tool and trifle, and for random heaps of them.
 
 ### How far the checks on the English reach
 Nothing about the English is proved. It's tested that it names the right helper, tool and place, that
@@ -70,16 +91,22 @@ reader, which goes by the words and not by the tracked facts. It objects if she:
 
 It reads each passage both folded and open. It covers the first eight levels of seeds 1, 2 and 17,
 which have every thief and land, and goes four to seven levels into their journeys, three climbs,
-cures of her speech and gifts to creatures. In other tales it digs at random, up to 52 levels down.
+cures of her speech and gifts to creatures. It covers four levels of all 180 choices of a thief and
+a road. In other tales it digs at random, up to 52 levels down.
 
 The reader only knows the phrases that are listed in src/words/reader.tests. A new way to say that
-she climbs, speaks or looks gets past it until that's added. Other details, such as the state of her
-apron, a pose in the middle of a gesture, or whether a hiding place was empty before, aren't checked
-at all.
+she climbs, speaks or looks gets past it until that's added. It weighs every mention of a deed, and
+takes one as hers if a "she" comes earlier in the sentence, unless it comes straight after a
+creature's name or "who". It doesn't check the rest of the sentence in which she loses a power.
+Other details, such as the state of her apron, a pose in the middle of a gesture, or whether a
+hiding place was empty before, aren't checked at all.
 
 ## Where things are
 - src/events.stet and src/world.stet say what each event needs and changes, and src/unfold.stet how
   it opens. src/powers.stet says what a trouble keeps her from doing.
-- src/tale.stet and src/shape.stet keep what's open. src/borrowing.stet states the rule on loans, and
-  src/recovery.stet the rule on lost powers.
-- src/words/ has the story's English. src/session.stet answers the reader.
+- src/tale.stet and src/shape.stet keep what's open, and src/shape_rules.stet states the rules on
+  opening and folding.
+- src/borrowing.stet states the rule on loans, src/recovery.stet the rule on lost powers, and
+  src/threads.stet the rules on troubles, trifles and the crown.
+- src/words/ has the story's English. src/session.stet answers the reader, and
+  src/session_model.tests has the model that it's tested against.

@@ -182,6 +182,7 @@ pub proof fn order_of_deepening_is_ignored(shape: Shape, a: [Part], b: [Part]) {
   if a.size == 0 {
     deepening_the_whole_can_wait(shape, b)
   } else if b.size == 0 {
+    // This is the same case, the other way round.
     deepening_the_whole_can_wait(shape, a)
   } else if a[0] == b[0] {
     order_of_deepening_is_ignored(shape.part(a[0]), a[1..], b[1..])
