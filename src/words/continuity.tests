@@ -139,6 +139,13 @@ test "she doesn't flex fingers that are as stiff as clothes pegs" {
   expect passage("3.3.3.2.2.2.1.2.1", 5).count("flexed her fingers") == 0
 }
 
+test "she finds no dock leaf in a teapot that had nothing in it" {
+  first_look = passage("2.2.3.1.2.2.1.1")
+  expect first_look.contains("in a cold teapot")
+    and not first_look.contains("there was nothing there")
+  expect passage("2.2.3.1.2.3.2.1") == "She found a dock leaf in a cold teapot."
+}
+
 // Otherwise new words for a trouble could leave the reader with nothing to check.
 test "the reader notices each loss of a power, whether it's told whole or in beats" {
   set_time_limit(120s)
