@@ -199,12 +199,30 @@ fn object_to(sentence: Sentence, reason: Str) {
   panic("{address.format(sentence.address)} reads \"{tell(sentence)}\", but {reason}")
 }
 
-// Scenes and plights are named by their positions.
-pub type Reader { scene: Int, plights: Set<Int> }
+// A search that fails shows that there's nothing to find, unless the words say that it wasn't
+// thorough.
+const half_searches: List<Text> = ["too hastily", "no further"]
 
-pub fn Reader.new() -> Reader { Reader { scene: 0, plights: Set() } }
+// Scenes and plights are named by their positions.
+pub type Reader { scene: Int, plights: Set<Int>, empty_landmarks: Set<Text> }
+
+pub fn Reader.new() -> Reader { Reader { scene: 0, plights: Set(), empty_landmarks: Set() } }
 
 pub fn Reader.knows(self, plight: Str) -> Bool { @plights.any(at => plights[at].name == plight) }
+
+fn Reader.follow_search(edit self, sentence: Sentence, line: Line) {
+  within_reach = scenes[@scene].landmarks
+  landmarks = within_reach.filter(landmark => line.says_any([landmark]))
+  if landmarks.is_empty() {
+    object_to(sentence, "all that she can reach is {within_reach}")
+  }
+
+  if sentence.event is :beat(_, :first | :second) {
+    if not line.says_any(half_searches) { @empty_landmarks.extend(landmarks) }
+  } else if landmarks.any(landmark => @empty_landmarks.has(landmark)) {
+    object_to(sentence, "she has searched there, and there was no such thing")
+  }
+}
 
 fn Reader.after_sentence(self, sentence: Sentence) -> Reader {
   line = Line(tell(sentence))
@@ -212,9 +230,7 @@ fn Reader.after_sentence(self, sentence: Sentence) -> Reader {
   match sentence.event {
     :chapter(_, :walk(_, _)) | :step(:reach(:walk(_, _))) | :beat(:reach(:walk(_, _)), _) =>
       next.scene = line.destination()
-    :step(:find(_)) | :beat(:find(_), _) => if not line.says_any(scenes[@scene].landmarks) {
-      object_to(sentence, "all that she can reach is {scenes[@scene].landmarks}")
-    }
+    :step(:find(_)) | :beat(:find(_), _) => next.follow_search(sentence, line)
     else => {}
   }
 
@@ -243,7 +259,11 @@ pub fn Reader.after_passage(self, sentence: Sentence, levels: Int) -> Reader {
 
   // The tale and its three acts don't say just where they leave her.
   if sentence.address.size > 1 { expect opened.scene == folded.scene }
-  Reader { scene: opened.scene, plights: opened.plights.union(folded.plights) }
+  Reader {
+    scene: opened.scene,
+    plights: opened.plights.union(folded.plights),
+    empty_landmarks: opened.empty_landmarks.union(folded.empty_landmarks),
+  }
 }
 
 // Reads the tale as far as a passage, and then that passage for this many levels.
