@@ -24,6 +24,7 @@
   as "then", and either a setback and its cure before it or a gesture on each side of it.
 - A journey may take her through places on the way, such as the bridge or the stair. `facts` names
   them, and what she finds there is hidden there.
+- A hiding place is never called empty. She fails there by haste, and may find something later.
 - Hiccups, a blush and a lost voice stop her speaking, and she makes signs. Hair over her eyes, a
   cobweb, a shadow and the fog stop her seeing, and she gropes and listens. Numbness and resin keep
   her fingers from fine work. Other setbacks, such as a runny nose or a speck in one eye, only annoy.

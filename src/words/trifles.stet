@@ -102,6 +102,7 @@ table purpose(creature: Creature) -> Str {
 
 const rubbish = ["an earwig", "some fluff", "a bent straw", "half an eggshell", "a smell"]
 
+// Another search may find something in any of the spots, so the words never call one empty.
 pub fn find(trifle: Trifle, world: World, dice: Dice) -> Wording {
   thing = with_article(trifle.noun)
   var spots = hiding_places(world.place)
@@ -114,8 +115,8 @@ pub fn find(trifle: Trifle, world: World, dice: Dice) -> Wording {
       "she found {thing} {spots[0]}",
       "she groped about, and found {thing} {spots[0]}",
     ),
-    "she {searched} {spots[1]}, and there was nothing there",
-    "she {searched} {spots[2]}, and found only {dice.pick(rubbish)}",
+    "she {searched} {spots[1]}, but too hastily to do any good",
+    "she {searched} {spots[2]}, and got no further than {dice.pick(rubbish)}",
     "she {searched} {spots[0]}, and there was {thing}, which she picked up",
   )
 }
