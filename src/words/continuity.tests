@@ -146,6 +146,11 @@ test "she finds no dock leaf in a teapot that had nothing in it" {
   expect passage("2.2.3.1.2.3.2.1") == "She found a dock leaf in a cold teapot."
 }
 
+test "her apron doesn't come off or get smoothed flat with the crown bundled in it" {
+  expect passage("2.3.3.1") == "She bundled the crown into her apron."
+  expect not passage(each("2.3.3.1.3.3.3.1.2", "3.2.2.1.1.2.2.3.1")).contains("apron")
+}
+
 // Otherwise new words for a trouble could leave the reader with nothing to check.
 test "the reader notices each loss of a power, whether it's told whole or in beats" {
   set_time_limit(120s)
