@@ -37,7 +37,13 @@ const scenes: List<Scene> = [
 ]
 
 // Something that the words put out of her power, until other words put it right.
-data Plight { name: Text, begins: List<Text>, ends: List<Text>, rules_out: List<Text> }
+data Plight {
+  name: Text,
+  begins: List<Text>,
+  ends: List<Text>,
+  rules_out: List<Text> = [],  // what she can't do
+  belies: List<Text> = [],     // what can't be said at all, whoever or whatever does it
+}
 
 const plights: List<Plight> = [
   Plight {
@@ -71,6 +77,12 @@ const plights: List<Plight> = [
     begins: ["tried the water", "up to the knee", "armpits"],
     ends: ["dried her feet"],
     rules_out: ["dry feet", "feet dry", "dry boots", "boots dry", "dry-shod", "without wetting"],
+  },
+  Plight {
+    name: "the crown is in her apron",
+    begins: ["crown in her apron", "crown into her apron"],
+    ends: ["held up the crown"],
+    belies: ["apron"],
   },
   speechless(["got the hiccups", "was a hiccup"], ["her hiccups"]),
   speechless(["blushed", "a blush"], ["usual color", "cooled her cheeks"]),
@@ -175,10 +187,11 @@ fn Line.destination(self) -> Int {
   scene
 }
 
-// She does what the plight rules out, before any words in the line have put it right.
+// The line goes against the plight, before any of its words have put that right.
 fn Plight.is_ignored_by(self, line: Line) -> Bool {
-  end = line.mentions(@ends).min() else return line.has_her_do_any(@rules_out)
-  Line { words: line.words[..end + 1] }.has_her_do_any(@rules_out)
+  end = line.mentions(@ends).min() else (line.words.size - 1)
+  so_far = Line { words: line.words[..end + 1] }
+  so_far.has_her_do_any(@rules_out) or so_far.says_any(@belies)
 }
 
 // The line's last word on the matter decides.
