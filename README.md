@@ -88,7 +88,8 @@ reader, which goes by the words and not by the tracked facts. It objects if she:
 - finds something where an earlier search showed that there was nothing;
 - searches the ground or uses her feet while she's aloft, kneeling, lying, crawling or sunk;
 - speaks while she can't, looks while she can't see, or does fine work with numb or stuck fingers;
-- has dry feet after wetting them.
+- has dry feet after wetting them;
+- has anything happen to her apron while the crown is in it.
 
 It reads each passage both folded and open. It covers the first eight levels of seeds 1, 2 and 17,
 which have every thief and land, and goes four to seven levels into their journeys, three climbs,
@@ -99,8 +100,7 @@ The reader only knows the phrases that are listed in src/words/reader.tests. A n
 she climbs, speaks or looks gets past it until that's added. It weighs every mention of a deed, and
 takes one as hers if a "she" comes earlier in the sentence, unless it comes straight after a
 creature's name or "who". It doesn't check the rest of the sentence in which she loses a power.
-Other details, such as the state of her apron or a pose in the middle of a gesture, aren't checked
-at all.
+Other details, such as a pose in the middle of a gesture, aren't checked at all.
 
 ## Where things are
 - src/events.stet and src/world.stet say what each event needs and changes, and src/unfold.stet how

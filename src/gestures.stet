@@ -14,7 +14,7 @@ pub table Gesture | leads_to: Manner? | needs: [Power] {
   clear_throat    | :speaking         | [:speak, :use_fingers]
   choose_words    | :speaking         | [:speak]
   mind_manners    | :speaking         | []
-  smooth_apron    | :speaking         | [:see]
+  smooth_collar   | :speaking         | [:see]
   flex_fingers    | :handling         | [:use_fingers]
   wipe_palms      | :handling         | [:see, :use_fingers]
   plant_feet      | :handling         | []

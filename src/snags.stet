@@ -19,7 +19,7 @@ pub table Snag    | hinders: Manner | remedy: Remedy                    | needs:
   splinter        | :handling       | :tool_of(:creature(:beetle))      | [:see, :use_fingers]
   numb_fingers    | :handling       | :tool_of(:creature(:dormouse))    | [:use_fingers]
   flapping_cuff   | :handling       | :trifle(:button)                  | [:use_fingers]
-  trailing_apron  | :handling       | :trifle(:pin)                     | [:use_fingers]
+  trailing_shawl  | :handling       | :trifle(:pin)                     | [:use_fingers]
   skinned_knuckle | :handling       | :tool_of(:creature(:snail))       | []
   hair_in_eyes    | :watching       | :tool_of(:creature(:hedgehog))    | [:use_fingers]
   speck_in_eye    | :watching       | :tool_of(:creature(:wren))        | []

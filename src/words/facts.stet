@@ -72,7 +72,7 @@ table snag_name(snag: Snag) -> Str {
   :splinter        => "a splinter"
   :numb_fingers    => "numb fingers"
   :flapping_cuff   => "a cuff with no button"
-  :trailing_apron  => "a loose apron"
+  :trailing_shawl  => "a loose shawl"
   :skinned_knuckle => "a skinned knuckle"
   :hair_in_eyes    => "hair in her eyes"
   :speck_in_eye    => "a speck"

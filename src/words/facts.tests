@@ -50,7 +50,7 @@ table snag_word(snag: Snag) -> Str {
   :splinter        => "splinter"
   :numb_fingers    => "numb"
   :flapping_cuff   => "cuff"
-  :trailing_apron  => "apron"
+  :trailing_shawl  => "shawl"
   :skinned_knuckle => "knuckle"
   :hair_in_eyes    => "hair"
   :speck_in_eye    => "speck"

@@ -78,6 +78,7 @@ fn leaving(place: Place) -> (Str, Str, Str) {
       "she put her foot on the lowest stair",
       "she went round and round and up, until she lost count",
     )
+    // The crown stays there until the throne room, so no gesture or setback may use the apron.
     :wizards_study => (
       "she fled with the crown in her apron",
       "she bundled the crown into her apron",

@@ -46,9 +46,9 @@ pub fn wording(gesture: Gesture) -> Wording {
       "she put one foot behind the other",
       "she bobbed a curtsy",
     )
-    :smooth_apron => Wording(
-      "she smoothed her apron",
-      "she noticed a crease in her apron",
+    :smooth_collar => Wording(
+      "she smoothed her collar",
+      "she noticed a crease in her collar",
       "she chased the crease down to the corner",
       "she gave the corner a tug",
     )
@@ -59,9 +59,9 @@ pub fn wording(gesture: Gesture) -> Wording {
       "her little finger cracked",
     )
     :wipe_palms => Wording(
-      "she wiped her palms on her apron",
+      "she wiped her palms on her skirt",
       "she found that her palms were damp",
-      "she hunted out the cleanest part of her apron",
+      "she hunted out the cleanest part of her skirt",
       "she rubbed one palm dry, and then the other",
     )
     :plant_feet => Wording(
@@ -80,7 +80,7 @@ pub fn wording(gesture: Gesture) -> Wording {
       "she held quite still",
       "she stopped her feet from shuffling",
       "she stopped her fingers from fidgeting",
-      "even her apron strings hung quiet",
+      "she grew so still that a fly took her for a post",
     )
     :listen => Wording(
       "she listened",

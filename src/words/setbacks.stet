@@ -124,12 +124,12 @@ fn snag_words(snag: Snag) -> Setback {
       solved: "she stopped her cuff from flapping",
       remedied: "she did up her cuff with the new button",
     }
-    :trailing_apron => Setback {
-      arises: "her apron came adrift and got in her way",
-      cause: "her apron string frayed through",
-      effect: "her apron slid around, and tangled in her elbows",
-      solved: "she got her apron under control",
-      remedied: "she fastened her apron with the pin",
+    :trailing_shawl => Setback {
+      arises: "her shawl came adrift and got in her way",
+      cause: "one end of her shawl slipped off her shoulder",
+      effect: "her shawl slid down, and tangled in her elbows",
+      solved: "she got her shawl under control",
+      remedied: "she fastened her shawl with the pin",
     }
     :skinned_knuckle => Setback {
       arises: "she skinned a knuckle",

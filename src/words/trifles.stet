@@ -168,7 +168,7 @@ fn give(thing: Str, owner: Str, dice: Dice) -> Wording {
   dice.pick([
     Wording(
       "she gave {owner} {thing} to keep",
-      "she polished {thing} on her apron",
+      "she polished {thing} on her sleeve",
       "she set {thing} down in front of {owner}",
       "{owner} took charge of {thing}, with a sigh of content",
     ),
