@@ -151,6 +151,16 @@ test "her apron doesn't come off or get smoothed flat with the crown bundled in 
   expect not passage(each("2.3.3.1.3.3.3.1.2", "3.2.2.1.1.2.2.3.1")).contains("apron")
 }
 
+test "she doesn't plait her hair with her fingers crossed" {
+  expect passage("2.1.1.2.3.3.3.2.2").contains("plaited")
+  expect not passage("2.1.1.2.3.3.2").contains("hooked one finger over the next")
+}
+
+test "she doesn't go for a comb once she has begun to hold still" {
+  expect passage("2.2.1.2.3.1.3.2.1").contains("She went to the hedgehog")
+  expect not passage("2.2.1.2.3.1.1").contains("stopped her feet")
+}
+
 // Otherwise new words for a trouble could leave the reader with nothing to check.
 test "the reader notices each loss of a power, whether it's told whole or in beats" {
   set_time_limit(120s)
