@@ -96,6 +96,17 @@ const plights: List<Plight> = [
   clumsy(["blob of resin", "she opened her hand"], ["unstuck", "softened the resin"]),
 ]
 
+// An errand can come before any beat, so only the last beat of a gesture may leave her posing.
+const pose = Plight {
+  name: "an errand may call for that hand or foot before the gesture is over",
+  begins: [
+    "held", "hold of", "gripped", "clenched", "made a fist", "put her fist", "put her hand",
+    "spread", "hooked", "crossed", "wound", "lifted", "raised", "put one foot", "slid", "bent",
+    "feet apart", "stopped her", "still",
+  ],
+  ends: ["unclenched", "sprang off"],
+}
+
 fn speechless(take begins: List<Text>, take ends: List<Text>) -> Plight {
   rules_out: List<Text> = [
     "asked", "said", "called", "promised", "talked", "persuaded", "told", "spoke", "thanked",
@@ -244,6 +255,8 @@ fn Reader.after_sentence(self, sentence: Sentence) -> Reader {
     :chapter(_, :walk(_, _)) | :step(:reach(:walk(_, _))) | :beat(:reach(:walk(_, _)), _) =>
       next.scene = line.destination()
     :step(:find(_)) | :beat(:find(_), _) => next.follow_search(sentence, line)
+    :beat(:pause(_), :first | :second) if pose.holds_after(line, false) =>
+      object_to(sentence, pose.name)
     else => {}
   }
 
