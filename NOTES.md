@@ -30,7 +30,7 @@
   her fingers from fine work. Other setbacks, such as a runny nose or a speck in one eye, only annoy.
 - A gesture or a setback that calls for a power that she has lost doesn't come up until it's back.
 - When she leaves the ground or shuts her eyes, she is down again, or has opened them, by the end of
-  that sentence.
+  that sentence. A gesture takes up its pose only in its last beat, and is over when that ends.
 - Opening a sentence that's still hidden opens the passages around it. Opening one that's already
   open shows its three parts, and changes nothing in the tale.
 - Folding a passage forgets what was open inside it. Opening it again gives the same sentences.

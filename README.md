@@ -88,6 +88,7 @@ reader, which goes by the words and not by the tracked facts. It objects if she:
 - finds something where an earlier search showed that there was nothing;
 - searches the ground or uses her feet while she's aloft, kneeling, lying, crawling or sunk;
 - speaks while she can't, looks while she can't see, or does fine work with numb or stuck fingers;
+- ties up a hand or a foot in the middle of a gesture, where an errand may follow;
 - has dry feet after wetting them;
 - has anything happen to her apron while the crown is in it.
 
@@ -100,7 +101,7 @@ The reader only knows the phrases that are listed in src/words/reader.tests. A n
 she climbs, speaks or looks gets past it until that's added. It weighs every mention of a deed, and
 takes one as hers if a "she" comes earlier in the sentence, unless it comes straight after a
 creature's name or "who". It doesn't check the rest of the sentence in which she loses a power.
-Other details, such as a pose in the middle of a gesture, aren't checked at all.
+Other details, such as how much she has in her hands, aren't checked at all.
 
 ## Where things are
 - src/events.stet and src/world.stet say what each event needs and changes, and src/unfold.stet how

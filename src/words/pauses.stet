@@ -1,4 +1,5 @@
-// The words for gestures. Any of them may be told in any place.
+// The words for gestures. Any of them may be told in any place. An errand may come between two
+// beats, so the first two have to leave her hands and feet free.
 import ../gestures { Gesture }
 import ./wording { Wording }
 
@@ -6,7 +7,7 @@ pub fn wording(gesture: Gesture) -> Wording {
   match gesture {
     :gather_skirts => Wording(
       "she gathered up her skirts",
-      "she caught hold of a fold of her skirt",
+      "her skirts flapped about her shins",
       "she shook a little flour out of the hem",
       "she lifted the hem clear of her boots",
     )
@@ -31,7 +32,7 @@ pub fn wording(gesture: Gesture) -> Wording {
     :clear_throat => Wording(
       "she cleared her throat",
       "she swallowed",
-      "she put her fist to her mouth",
+      "she gave her chest a thump with her fist",
       "she gave a small, polite cough",
     )
     :choose_words => Wording(
@@ -43,7 +44,7 @@ pub fn wording(gesture: Gesture) -> Wording {
     :mind_manners => Wording(
       "she remembered her manners",
       "she seemed to feel her grandmother's eye on her",
-      "she put one foot behind the other",
+      "she tried to recall which foot went behind the other",
       "she bobbed a curtsy",
     )
     :smooth_collar => Wording(
@@ -54,8 +55,8 @@ pub fn wording(gesture: Gesture) -> Wording {
     )
     :flex_fingers => Wording(
       "she flexed her fingers",
-      "she made a fist",
-      "she spread her fingers as wide as they would go",
+      "she clenched her fist, and unclenched it",
+      "she waggled her fingers, one after another",
       "her little finger cracked",
     )
     :wipe_palms => Wording(
@@ -66,9 +67,9 @@ pub fn wording(gesture: Gesture) -> Wording {
     )
     :plant_feet => Wording(
       "she planted her feet",
-      "she slid one foot out sideways",
-      "she bent her knees, as if to lift a sack",
-      "she let her weight settle",
+      "she tried her footing with one heel",
+      "she thought how she would stand to lift a sack",
+      "she set her feet apart, and let her weight settle",
     )
     :recall_father => Wording(
       "she thought how her father would go about it",
@@ -78,8 +79,8 @@ pub fn wording(gesture: Gesture) -> Wording {
     )
     :hold_still => Wording(
       "she held quite still",
-      "she stopped her feet from shuffling",
-      "she stopped her fingers from fidgeting",
+      "she gave her feet a shuffle, to get it over with",
+      "she allowed her fingers a short fidget",
       "she grew so still that a fly took her for a post",
     )
     :listen => Wording(
@@ -115,7 +116,7 @@ pub fn wording(gesture: Gesture) -> Wording {
     :tuck_hair => Wording(
       "she tucked a curl behind her ear",
       "a curl tickled her cheek",
-      "she wound the curl around one finger",
+      "she wound the curl around one finger, and it sprang off",
       "she put the curl behind her ear, where it stayed for once",
     )
     :store_up => Wording(
@@ -139,8 +140,8 @@ pub fn wording(gesture: Gesture) -> Wording {
     :wish_for_luck => Wording(
       "she crossed her fingers for luck",
       "she thought that a little luck would do no harm",
-      "she hooked one finger over the next",
-      "she held her fingers crossed until the luck had had time to take",
+      "she tried to remember which hand was the lucky one",
+      "she crossed her fingers, just long enough for the luck to take",
     )
   }
 }
