@@ -161,6 +161,21 @@ test "she doesn't go for a comb once she has begun to hold still" {
   expect not passage("2.2.1.2.3.1.1").contains("stopped her feet")
 }
 
+test "she isn't only a miller's daughter once she is queen" {
+  expect passage("3.3.3.3.3.3.2.2").contains("was queen")
+  expect not passage("3.3.3.3.3.3.2.3.2.3.1.1").contains("only a miller's daughter")
+}
+
+test "she does nothing boldly once her nerve has failed" {
+  expect passage("1.2.1.2.2.1.1.2.1").contains("her nerve failed")
+  expect not passage("1.2.1.2.2.1.1.2.2.2.1").contains("boldly")
+}
+
+test "a numb knuckle doesn't smart" {
+  expect passage("1.2.1.1.3.2.1").contains("her fingers went numb")
+  expect not passage("1.2.1.1.3.2.2.2.1.1.2").contains("smart")
+}
+
 // Otherwise new words for a trouble could leave the reader with nothing to check.
 test "the reader notices each loss of a power, whether it's told whole or in beats" {
   set_time_limit(120s)
