@@ -166,6 +166,11 @@ test "she isn't only a miller's daughter once she is queen" {
   expect not passage("3.3.3.3.3.3.2.3.2.3.1.1").contains("only a miller's daughter")
 }
 
+test "whatever follows her crowning suits a queen" {
+  set_time_limit(120s)
+  expect read_closely(whole_tale(each(seeds)), at("3.3.3.3"), 8).knows("she is queen")
+}
+
 test "she does nothing boldly once her nerve has failed" {
   expect passage("1.2.1.2.2.1.1.2.1").contains("her nerve failed")
   expect not passage("1.2.1.2.2.1.1.2.2.2.1").contains("boldly")

@@ -36,7 +36,7 @@ const scenes: List<Scene> = [
   Scene(["throne room"], ["carpet", "tapestry", "cushion", "potted palm"]),
 ]
 
-// Something that the words put out of her power, until other words put it right.
+// A state that some words put her in, until other words end it.
 data Plight {
   name: Text,
   begins: List<Text>,
@@ -83,6 +83,24 @@ const plights: List<Plight> = [
     begins: ["crown in her apron", "crown into her apron"],
     ends: ["held up the crown"],
     belies: ["apron"],
+  },
+  Plight {
+    name: "she is queen",
+    begins: ["queen", "was crowned", "on her head"],
+    ends: [],
+    belies: ["only a miller's daughter", "commoner", "peasant"],
+  },
+  Plight {
+    name: "she has lost her nerve",
+    begins: ["nerve failed", "heart sank"],
+    ends: ["plucked up", "until she felt brave"],
+    belies: ["bold", "boldly", "brave", "bravely", "fearlessly", "dared"],
+  },
+  Plight {
+    name: "her fingers have no feeling",
+    begins: ["went numb", "clothes pegs"],
+    ends: ["fingers back to life", "warmed her fingers"],
+    belies: ["smart", "smarted", "sting", "stung", "pricked", "sore", "throbbed"],
   },
   speechless(["got the hiccups", "was a hiccup"], ["her hiccups"]),
   speechless(["blushed", "a blush"], ["usual color", "cooled her cheeks"]),
