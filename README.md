@@ -89,13 +89,14 @@ reader, which goes by the words and not by the tracked facts. It objects if she:
 - searches the ground or uses her feet while she's aloft, kneeling, lying, crawling or sunk;
 - speaks while she can't, looks while she can't see, or does fine work with numb or stuck fingers;
 - ties up a hand or a foot in the middle of a gesture, where an errand may follow;
-- has dry feet after wetting them;
+- has dry feet after wetting them, feels pain in numb fingers, is bold while her nerve has failed,
+  or is only a miller's daughter once she is queen;
 - has anything happen to her apron while the crown is in it.
 
 It reads each passage both folded and open. It covers the first eight levels of seeds 1, 2 and 17,
 which have every thief and land, and goes four to seven levels into their journeys, three climbs,
-cures of her speech and gifts to creatures. It covers four levels of all 180 choices of a thief and
-a road. In other tales it digs at random, up to 52 levels down.
+cures of her speech and gifts to creatures, and eight into her crowning. It covers four levels of
+all 180 choices of a thief and a road. In other tales it digs at random, up to 52 levels down.
 
 The reader only knows the phrases that are listed in src/words/reader.tests. A new way to say that
 she climbs, speaks or looks gets past it until that's added. It weighs every mention of a deed, and

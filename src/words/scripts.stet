@@ -15,7 +15,7 @@ pub fn attempt(success: Str, remedy: Remedy, dice: Dice) -> Wording {
   dice.pick([
     Wording(
       success,
-      "she set boldly to work with {thing}",
+      "she set straight to work with {thing}",
       "her first try only made matters worse",
       "she tried again, and this time {success}",
     ),

@@ -98,7 +98,7 @@ fn snag_words(snag: Snag) -> Setback {
     }
     :lost_nerve => Setback {
       arises: "her nerve failed her",
-      cause: "she remembered that she was only a miller's daughter",
+      cause: "she remembered how large the world was, and how small she was in it",
       effect: "her heart sank into her boots",
       solved: "she plucked up her courage",
       remedied: "she scraped a jig on the fiddle until she felt brave",
@@ -134,7 +134,7 @@ fn snag_words(snag: Snag) -> Setback {
     :skinned_knuckle => Setback {
       arises: "she skinned a knuckle",
       cause: "her hand slipped",
-      effect: "her knuckle began to smart like a nettle sting",
+      effect: "her knuckle came up as red as a radish",
       solved: "she tended her knuckle",
       remedied: "she dabbed her knuckle with the salve",
     }
