@@ -80,6 +80,7 @@ pub fn Sentence.part(self, part: Part) -> Sentence {
 
 // The sentence at an address that is counted from this one.
 pub fn Sentence.descendant(self, address: [Part]) -> Sentence {
+  claim never panics
   claim result.address == @address + address
 
   [part, ..] = address else return self
