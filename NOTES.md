@@ -43,6 +43,5 @@
   setback that would suit is ruled out, the sentence opens with gestures, and a loan costs nothing.
 - A mistaken command is explained on standard output, and the session goes on. It ends with exit
   code 0 at `quit` or the end of the input. Nothing is saved.
-- Only the machine limits a tale's size. Twelve full levels (531,441 sentences) take about 260 MB,
-  and one sentence 30,000 levels down takes about 3 GB. At 100,000 levels the stack runs out, and
-  the program stops.
+- Only the machine limits a tale's size. Twelve full levels (531,441 sentences) take about 260 MB.
+  A sentence 100,000 levels down opens and folds in about a second and 30 MB.

@@ -66,7 +66,7 @@ fn Sentence.child(self, part: Part, event: Event, before: World) -> Sentence {
   is_retold = event == @event
   dice = if is_retold { @dice.again() } else { @dice.for_part(part) }
   wording = if is_retold or event is :beat(_, _) { @wording } else { dice }
-  Sentence { address: @address + [part], event, before, dice, wording, is_retold }
+  Sentence { address: copy @address + [part], event, before, dice, wording, is_retold }
 }
 
 pub fn Sentence.part(self, part: Part) -> Sentence {
@@ -78,13 +78,28 @@ pub fn Sentence.part(self, part: Part) -> Sentence {
   }
 }
 
-// The sentence at an address that is counted from this one.
+// The sentence at an address that is counted from this one. It's none only if the address is too
+// long for a list to hold.
+pub spec fn Sentence.at(self, address: [Part]) -> Sentence? {
+  [part, ..] = address else return self
+  if @part(part) returns _ { @part(part).at(address[1..]) } else { none }
+}
+
+// This holds one sentence at a time, since an address can be as long as the reader likes.
 pub fn Sentence.descendant(self, address: [Part]) -> Sentence {
   claim never panics
+  claim result == @at(address)
   claim result.address == @address + address
 
-  [part, ..] = address else return self
-  @part(part).descendant(address[1..])
+  var sentence = self
+  for depth, part in address {
+    invariant sentence.at(address[depth..]) == @at(address)
+    invariant sentence.address == @address + address[..depth]
+
+    sentence = sentence.part(part)
+  }
+
+  sentence
 }
 
 test "a sentence knows its address" (seed: Int, address: Address) {

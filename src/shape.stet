@@ -6,8 +6,8 @@ import ./address { Part, is_within, precedes }
 pub type Shape = folded | unfolded(Shape, Shape, Shape)
 
 // The passages inside a folded one are folded too.
-pub fn Shape.part(self, part: Part) -> Shape {
-  :unfolded(first, second, third) = self else return :folded
+pub fn Shape.part(self, part: Part) -> read Shape {
+  :unfolded(first, second, third) = self else return self
   match part {
     :first => first
     :second => second

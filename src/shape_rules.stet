@@ -5,6 +5,7 @@ part of shape
 pub proof fn a_passage_is_hidden_or_shows_or_is_open(shape: Shape, address: [Part]) {
   claim shape.is_open(address) == not (shape.hides(address) or shape.shows(address))
   claim not (shape.hides(address) and shape.shows(address))
+  decreases address.size
 
   if address.size > 0 {
     a_passage_is_hidden_or_shows_or_is_open(shape.part(address[0]), address[1..])
@@ -13,6 +14,7 @@ pub proof fn a_passage_is_hidden_or_shows_or_is_open(shape: Shape, address: [Par
 
 pub proof fn none_is_left_out(shape: Shape, address: [Part]) {
   claim shape.showing().has(address) == shape.shows(address)
+  decreases address.size
 
   if address.size > 0 { none_is_left_out(shape.part(address[0]), address[1..]) }
 }
@@ -52,6 +54,7 @@ proof fn within_one_part(part: Part, addresses: [[Part]], address: [Part]) {
 
 pub proof fn order_of_opening_is_ignored(shape: Shape, a: [Part], b: [Part]) {
   claim shape.opened(a).opened(b) == shape.opened(b).opened(a)
+  decreases a.size
 
   if a.size > 0 and b.size > 0 {
     order_of_opening_is_ignored(shape.part(a[0]), a[1..], b[1..])
@@ -86,6 +89,8 @@ pub proof fn opening_leaves_the_rest_alone(shape: Shape, address: [Part], other:
   claim if shape.shows(other) and not is_within(address, other) {
     shape.opened(address).shows(other)
   }
+
+  decreases address.size
 
   if address.size > 0 and other.size > 0 {
     opening_leaves_the_rest_alone(shape.part(address[0]), address[1..], other[1..])
@@ -125,6 +130,7 @@ pub proof fn folding_leaves_the_rest_alone(shape: Shape, address: [Part], other:
   require not is_within(other, address)
 
   claim shape.folded_at(address).shows(other) == shape.shows(other)
+  decreases address.size
 
   if address.size > 0 and other.size > 0 and address[0] == other[0] {
     folding_leaves_the_rest_alone(shape.part(address[0]), address[1..], other[1..])
@@ -141,6 +147,7 @@ pub proof fn deepening_opens_each_sentence_once(
   require not shape.hides(address) and is_within(other, address)
 
   claim shape.deepened(address).shows(other + [part]) == shape.shows(other)
+  decreases other.size
 
   if other.size > 0 {
     deepening_opens_each_sentence_once(shape.part(other[0]), rest(address), other[1..], part)
@@ -162,6 +169,7 @@ pub proof fn deepening_a_folded_passage_opens_it(shape: Shape, address: [Part]) 
   require not shape.is_open(address)
 
   claim shape.deepened(address) == shape.opened(address)
+  decreases address.size
 
   if address.size > 0 {
     deepening_a_folded_passage_opens_it(shape.part(address[0]), address[1..])
@@ -193,6 +201,7 @@ proof fn deepening_the_whole_can_wait(shape: Shape, address: [Part]) {
   require not shape.hides(address)
 
   claim shape.deepened([]).deepened(address) == shape.deepened(address).deepened([])
+  decreases address.size
 
   if address.size > 0 {
     deepening_the_whole_can_wait(shape.part(address[0]), address[1..])
@@ -205,6 +214,7 @@ pub proof fn order_is_ignored_in_separate_passages(shape: Shape, a: [Part], b: [
 
   claim shape.deepened(a).opened(b) == shape.opened(b).deepened(a)
   claim shape.deepened(a).deepened(b) == shape.deepened(b).deepened(a)
+  decreases a.size
 
   if a[0] == b[0] {
     order_is_ignored_in_separate_passages(shape.part(a[0]), a[1..], b[1..])

@@ -72,11 +72,12 @@ pub fn Tale.passage(self, address: [Part]) -> List<Sentence> {
     if @sentence_at(sentence.address) returns numbered { sentence == numbered }
   }
 
-  sentences = read_passage(@sentence_at(address), @shape.at(address))
+  top = @sentence_at(address)
+  sentences = read_passage(top, @shape.at(address))
   prove every at, sentence in sentences {
     if @sentence_at(sentence.address) returns numbered { sentence == numbered }
   } by {
-    a_passage_keeps_its_sentences(@whole, address, @shape.at(address), at, sentence.address)
+    a_passage_keeps_its_sentences(@whole, address, top, @shape.at(address), at, sentence.address)
   }
 
   sentences
@@ -96,7 +97,7 @@ fn read_passage(sentence: Sentence, shape: Shape) -> List<Sentence> {
 pub proof fn what_shows_is_read(sentence: Sentence, shape: Shape, address: [Part]) {
   require shape.shows(address)
 
-  claim read_passage(sentence, shape).has(sentence.descendant(address))
+  claim any shown in read_passage(sentence, shape) { shown == sentence.at(address) }
 
   if address.size > 0 {
     what_shows_is_read(sentence.part(address[0]), shape.part(address[0]), address[1..])
@@ -106,7 +107,7 @@ pub proof fn what_shows_is_read(sentence: Sentence, shape: Shape, address: [Part
 proof fn what_is_read_shows(sentence: Sentence, shape: Shape, at: Int, address: [Part]) {
   require shape.showing().get(at) == address
 
-  claim read_passage(sentence, shape)[at] == sentence.descendant(address)
+  claim read_passage(sentence, shape)[at] == sentence.at(address)
 
   if shape is :unfolded(first, second, third) {
     one = first.showing().size
@@ -127,16 +128,25 @@ proof fn what_is_read_shows(sentence: Sentence, shape: Shape, at: Int, address: 
 proof fn a_passage_keeps_its_sentences(
   whole: Sentence,
   passage: [Part],
+  top: Sentence,
   shape: Shape,
   at: Int,
   address: [Part],
 ) {
   require 0 <= at < shape.showing().size and address == passage + shape.showing()[at]
+  require top == whole.at(passage)
 
-  claim read_passage(whole.descendant(passage), shape)[at] == whole.descendant(address)
+  claim read_passage(top, shape)[at] == whole.at(address)
 
   if passage.size > 0 {
-    a_passage_keeps_its_sentences(whole.part(passage[0]), passage[1..], shape, at, address[1..])
+    a_passage_keeps_its_sentences(
+      whole.part(passage[0]),
+      passage[1..],
+      top,
+      shape,
+      at,
+      address[1..],
+    )
   } else {
     what_is_read_shows(whole, shape, at, address)
   }
