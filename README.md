@@ -52,6 +52,7 @@ events, for every seed and at any depth:
 - A trouble is cured only after it has struck, doesn't strike again until then, and is cured before
   she moves on. She uses a trifle only between finding it and parting with it. She is crowned only
   after she has taken the crown.
+- In the passage where a trouble strikes, it's cured before the event that it holds up.
 - Once a trouble has taken her speech, her sight or the use of her fingers, she makes no gesture and
   cures no other setback that calls for it, until that trouble is put right. Which troubles take
   each power, and which gestures and setbacks call for it, is listed by hand.
@@ -75,6 +76,8 @@ These are proved of opening and folding:
 
 The proofs start from a command that has been understood, and stop at the list of sentences. They
 don't cover running out of memory or stack. The rest is only tested:
+- That no tool changes hands while its price is unpaid or a hitch is holding it up, even in the
+  middle of another errand.
 - How a line is understood, which passage was opened last, what each command prints, and the page
   layout. Random sessions of mixed commands are compared, reply by reply, with a plain model.
 - The wording of `facts`. It's read back by key words, and has to say all that's tracked and nothing

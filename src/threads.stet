@@ -96,6 +96,11 @@ pub proof fn people_lend_only_at_home(sentence: Sentence, person: Person) {
       | :step(:take_loan(helper) | :give_back(helper))
       | :beat(:take_loan(helper) | :give_back(helper), _) =>
         helper != :person(person) or sentence.before.place == person.home
+
+    // These sum up a loan and its return.
+    :chapter(trial, _) => trial.helper != person or sentence.before.place == person.home
+    :overcome(trouble) =>
+      trouble.remedy() != :tool_of(:person(person)) or sentence.before.place == person.home
     else => true
   }
 }

@@ -21,9 +21,17 @@ pub spec fn fits(parts: Parts, whole: Event, world: World) -> Bool {
     and parts.2.after(third_world) == whole.after(world)
 }
 
+// A trouble is put right before whatever it holds up, such as a loan that has a price.
+spec fn cures_at_once(parts: Parts) -> Bool {
+  (if parts.0 is :step(:meet(trouble)) { parts.1 == :overcome(trouble) })
+    and parts.1 is not :step(:meet(_))
+    and parts.2 is not :step(:meet(_))
+}
+
 // `is_retold` says that the event has just been held up once already.
 pub fn unfold(event: Event, world: World, dice: Dice, is_retold: Bool = false) -> Parts {
   claim if event.can_happen(world) { fits(result, event, world) }
+  claim cures_at_once(result)
 
   keeper = world.keeper
   match event {
