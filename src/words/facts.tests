@@ -182,3 +182,20 @@ test "facts call each trial and snag what the tale calls it" {
     expect "{arises.whole} {arises.beats.join(" ")}".contains(word)
   }
 }
+
+// The start of the word for a remedy, or for using it.
+fn remedy_word(remedy: Remedy) -> Str {
+  match remedy {
+    :tool_of(:person(:painter)) => "paint"
+    else => remedy.noun().words().last() else panic("a remedy has a name")
+  }
+}
+
+// The proofs take a trouble's remedy from the same table as the code does.
+test "the tale cures each trouble with the thing that facts say she has" {
+  for trouble in all_troubles() {
+    remedied = errands.script(trouble, World.beginning(:giant), Dice.new(0)).remedied
+    expect remedied.whole.contains(" {remedy_word(trouble.remedy())}")
+    expect remedied.beats.join(" ").contains(" {remedy_word(trouble.remedy())}")
+  }
+}

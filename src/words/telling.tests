@@ -16,6 +16,7 @@ test "every passage on the way down opens into three new sentences" (seed: Int, 
   for part in address {
     expect_well_told(sentence)
     expect_words_to_match(sentence)
+    expect_parts_to_agree(sentence)
     sentence = sentence.part(part)
   }
 }
@@ -57,10 +58,25 @@ fn expect_words_to_match(sentence: Sentence) {
   }
 }
 
+// The words are chosen by dice, and the parts mustn't choose differently from their whole.
+fn expect_parts_to_agree(whole: Sentence) {
+  (first, second, third) = whole.parts()
+  for part in [first, second, third] {
+    if part.event == whole.event { expect clause(part) == clause(whole) }
+  }
+
+  if whole.event is :step(:find(trifle)) {
+    words = clause(whole)
+    (_, some(spot)) = words.cut_text("a {trifle.noun}") else panic("she found nothing")
+    expect clause(third).contains(spot)
+  }
+}
+
 // Checks every passage this many levels down, and notes who lent her anything.
 fn check_passages(sentence: Sentence, levels: Int, edit lenders: Set<Text>) {
   expect_well_told(sentence)
   expect_words_to_match(sentence)
+  expect_parts_to_agree(sentence)
   if sentence.event is :borrow(helper) { lenders.add(helper.title()) }
   if levels == 0 { return }
 
