@@ -94,7 +94,6 @@ pub fn Sentence.descendant(self, address: [Part]) -> Sentence {
   var sentence = self
   for depth, part in address {
     invariant sentence.at(address[depth..]) == @at(address)
-    invariant sentence.address == @address + address[..depth]
 
     sentence = sentence.part(part)
   }

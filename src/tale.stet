@@ -113,13 +113,10 @@ proof fn what_is_read_shows(sentence: Sentence, shape: Shape, at: Int, address: 
     one = first.showing().size
     two = one + second.showing().size
     if at < one {
-      prove address[0] == :first and address[1..] == first.showing()[at]
       what_is_read_shows(sentence.part(:first), first, at, address[1..])
     } else if at < two {
-      prove address[0] == :second and address[1..] == second.showing()[at - one]
       what_is_read_shows(sentence.part(:second), second, at - one, address[1..])
     } else {
-      prove address[0] == :third and address[1..] == third.showing()[at - two]
       what_is_read_shows(sentence.part(:third), third, at - two, address[1..])
     }
   }
