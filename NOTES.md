@@ -3,10 +3,25 @@
 ## Open questions about the spec
 - **Does a sentence that sums up a climb leave her up there?** "She went up the ladder, and heaved
   the latch open" (2.1.2.2 with seed 2) has to stay as it is, and doesn't say that she came down.
-  Here it counts as the whole climb, up and down, which is how it reads when it's opened.
+  Here it counts as the whole climb, up and down, which is how it reads when it's opened. While it's
+  folded, she goes on to find mint under the boot scraper (2.1.2.3.1.1.1.2.1). Adding "and came down
+  again" to it would settle that.
 - **Does "a different order gives the same story" mean the same depth too, with `more`?** Here it
   doesn't. `more` opens whatever shows at the time, so `1` and then `more` goes deeper than `more`
   and then `1`. Each number has the same sentence either way.
+- **How fine is the work that numb or stuck fingers can't do?** Here it's sewing, lacing, fastening,
+  plaiting, fiddling and using tweezers. She still picks up a bead, and flicks a speck from her eye
+  with a feather (1.1.3.3.2.1.3.1.3.2.2). A stricter rule would leave her fewer errands while numb.
+- **Does the fog blind the others too?** Here it blinds only her, so a snail looks her up and down
+  when she can't see her own boots (3.1.2.2.1.2.1.3.1 with seed 2). Otherwise loans would need other
+  words in the fog, and she couldn't make signs there.
+- **Does she have to put things down in so many words?** Here she doesn't. She runs errands after
+  she has tucked the crown under her arm, and holds any number of tools. Otherwise her hands would
+  be tracked, with sentences for setting things down and taking them up.
+- **Should a tale that's too big for the machine be refused?** Here there's no limit, so the program
+  stops when memory or the stack runs out. Each `more` triples the memory. `print` takes about 20
+  seconds and 3 GB once a sentence 30,000 levels down is open, which grows with the square of the
+  depth. Opening one 400,000 levels down works, and a million levels down it doesn't.
 
 ## Rules that must always hold
 1. Any sentence opens into exactly three, whatever state she's in. They start where it started and

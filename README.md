@@ -76,6 +76,7 @@ These are proved of opening and folding:
 
 The proofs start from a command that has been understood, and stop at the list of sentences. They
 don't cover running out of memory or stack. The rest is only tested:
+- That sentences open into helpers, tools and setbacks. The proofs would allow nothing but gestures.
 - That no tool changes hands while its price is unpaid or a hitch is holding it up, even in the
   middle of another errand.
 - How a line is understood, which passage was opened last, what each command prints, and the page
