@@ -31,6 +31,7 @@ Type `0`, and then the number of any sentence:
 | `more`, `more 2.1` | open every sentence once more, in the whole tale or in one passage |
 | `fold 2.1` | fold a passage back into its sentence |
 | `facts 2.1` | see what must be true before and after a passage |
+| `loans`, `loans 2.1` | see who lent her what and where it's back, in the whole tale or in one passage |
 | `list` | see the tale as it stands, with each sentence's number |
 | `print` | see the tale as it stands, as prose |
 | `help`, `quit` | see the commands, or leave |

@@ -6,6 +6,7 @@ pub type Command =
   | more(Address)
   | fold(Address)
   | facts(Address)
+  | loans(Address)
   | list
   | print
   | help
@@ -20,6 +21,7 @@ pub const help = """
   more       open every sentence once more ("more 2.1" for just that passage)
   fold 2.1   fold a passage back into its sentence
   facts 2.1  show what must be true before and after a passage
+  loans      show who lent her what ("loans 2.1" for just that passage)
   list       show the tale as it stands, with each sentence's number
   print      print the tale as it stands, as prose
   help       show this list
@@ -41,6 +43,8 @@ pub fn parse(line: Str, last: [Part]) -> Command {
     ["fold"] => :fold(copy last)
     ["facts", word] => :facts(parse_address(word, last))
     ["facts"] => :facts(copy last)
+    ["loans", word] => :loans(parse_address(word, last))
+    ["loans"] => :loans([])
     ["list"] => :list
     ["print"] => :print
     ["help" | "?"] => :help
@@ -63,5 +67,6 @@ expect parse(each("2.1", "21", " OPEN  2.1 ", "how 21", ".1"), [:second])
 
 expect parse("fold", [:second]) == :fold([:second])
 expect parse("fold 0", [:second]) == :fold([])
+expect parse("loans", [:second]) == :loans([])
 expect parse(each("4", "open", "fold x", ".", "..1", "1.é"), []) fails :bad_address
 expect parse(each("dance", "1 2", "print 1", "é"), []) fails :unknown_command

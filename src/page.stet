@@ -1,9 +1,10 @@
 // Lays sentences out as lines for the terminal.
 import unicode/wrapping
 import ./address { Part }
+import ./helpers { Helper }
 import ./sentence { Sentence }
-import ./words/facts { facts }
-import ./words/telling { tell }
+import ./words/facts { facts, tool_name }
+import ./words/telling { punctuate, tell }
 
 const width = 78
 const shortest_paragraph = 3
@@ -40,6 +41,10 @@ pub fn before_and_after(sentence: Sentence) -> List<Text> {
   numbered(sentence)
     + labeled("  Before: ", facts(sentence.before).join(" "))
     + labeled("  After:  ", facts(sentence.after()).join(" "))
+}
+
+pub fn loan(owner: Helper, from: [Part], to: [Part]) -> List<Text> {
+  labeled("{address.format(from)}  ", punctuate("{tool_name(owner)}, back in {address.format(to)}"))
 }
 
 // The sentences as running prose, with a blank line between paragraphs.

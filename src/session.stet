@@ -1,6 +1,7 @@
 // A conversation with a reader: one line in, some lines out.
 import ./address { Address, Part }
 import ./commands { Command, Mistake }
+import ./ledger
 import ./page
 import ./shape { Shape }
 import ./tale { Tale }
@@ -19,7 +20,7 @@ spec fn shape_after(command: Command, shape: Shape) -> Shape {
     :open(address) => shape.opened(address)
     :more(address) => shape.deepened(address)
     :fold(address) => if shape.is_open(address) { shape.folded_at(address) } else { shape }
-    :facts(_) | :list | :print | :help | :nothing | :quit => shape
+    :facts(_) | :loans(_) | :list | :print | :help | :nothing | :quit => shape
   }
 }
 
@@ -39,6 +40,7 @@ pub fn Session.reply(edit self, line: Str) -> List<Text>? {
     :more(address) => @more(address)
     :fold(address) => @fold(address)
     :facts(address) => page.before_and_after(@tale.sentence_at(address))
+    :loans(address) => @loans(address)
     :list => page.list(@tale.sentences())
     :print => page.prose(@tale.sentences())
     :help => commands.help.lines().map(row => "{row}")
@@ -75,4 +77,20 @@ fn Session.fold(edit self, passage: [Part]) -> List<Text> {
   // Step back out, so that folding again and again climbs to the top.
   @last_opened = passage.first_items(max(passage.size - 1, 0))
   page.numbered(@tale.sentence_at(passage))
+}
+
+fn Session.loans(self, passage: [Part]) -> List<Text> {
+  number = address.format(passage)
+  depth = @tale.shape.open_depth(passage)
+  if depth < passage.size {
+    return ["{number} is hidden inside {address.format(passage[..depth])}."]
+  }
+
+  sentences = @tale.sentences()
+  loans = ledger.loans_in(sentences, passage)
+  if loans.is_empty() { return ["No loan shows in {number}."] }
+
+  loans.flat_map(
+    loan => page.loan(loan.owner, sentences[loan.from].address, sentences[loan.to].address)
+  )
 }

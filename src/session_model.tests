@@ -12,7 +12,7 @@ import ./words/telling { tell }
 // Short numbers make commands meet in the same passages. A dot can still dig deeper.
 type Digits = List<Part> where it.size <= 3
 type Target = unnamed | number(Digits) | dotted(Digits)
-type Verb = bare | open | how | more | fold | facts
+type Verb = bare | open | how | more | fold | facts | loans
 type Word = list | print | help | dance
 type Action = aim(Verb, Target) | misaim(Verb) | say(Word)
 type Spelling = plain | short | loud
@@ -90,6 +90,50 @@ fn Model.open_down_to(edit self, number: Str) {
   for size in 0..=number.size { @open.add(number[..size]) }
 }
 
+// The tools that `facts` says she has once the sentence is over, as in "toad's flask".
+fn Model.tools_after(self, number: Str) -> List<Text> {
+  facts(@sentence(number).after())
+    .filter_map(fact => "{try (try fact.strip_prefix("She has the ")).strip_suffix(" on loan.")}")
+}
+
+// A tool, and the numbers of all the sentences that its loan runs through.
+data Spell { tool: Text, numbers: List<Text>, is_over: Bool = false }
+
+fn Model.spells(self) -> List<Spell> {
+  var spells = List<Spell>()
+  for number in @showing("") {
+    var tools = @tools_after(number)
+    for edit spell in spells {
+      if spell.is_over { continue }
+      spell.numbers.push(number)
+      spell.is_over = not tools.has(spell.tool)
+      tools.retain(tool => tool != spell.tool)
+    }
+
+    for tool in tools { spells.push(Spell { tool, numbers: [number] }) }
+  }
+
+  expect spells.all(spell => spell.is_over)
+  spells
+}
+
+fn Model.loans(self, passage: Str) -> List<Text> {
+  for shown in @showing("") {
+    if shown != passage and passage.starts_with(shown) {
+      return ["{written(passage)} is hidden inside {written(shown)}."]
+    }
+  }
+
+  var lines = List<Text>()
+  for Spell { tool, numbers, .. } in @spells() {
+    if not numbers.any(number => number.starts_with(passage)) { continue }
+    back = written(numbers[numbers.size - 1])
+    lines += laid_out("{written(numbers[0])}  ", "The {tool}, back in {back}.")
+  }
+
+  if lines.is_empty() { ["No loan shows in {written(passage)}."] } else { lines }
+}
+
 const bad_number = "A sentence's number is 0, or is made of 1s, 2s and 3s, like 2.1.3."
 
 fn Model.obey(edit self, verb: Verb, number: Str) -> List<Text> {
@@ -113,6 +157,7 @@ fn Model.obey(edit self, verb: Verb, number: Str) -> List<Text> {
     :facts => @numbered(number)
       + laid_out("  Before: ", facts(@sentence(number).before).join(" "))
       + laid_out("  After:  ", facts(@sentence(number).after()).join(" "))
+    :loans => @loans(number)
   }
 }
 
@@ -122,6 +167,7 @@ fn Model.reply(edit self, action: Action) -> List<Text> {
     :aim(:bare, :unnamed) => []
     :aim(:open | :how, :unnamed) | :misaim(_) => [bad_number]
     :aim(:more, :unnamed) => @obey(:more, "")
+    :aim(:loans, :unnamed) => @obey(:loans, "")
     :aim(verb, :unnamed) => @obey(verb, @last)
     :aim(verb, :number(parts)) => @obey(verb, digits(parts))
     :aim(verb, :dotted(parts)) => @obey(verb, @last + digits(parts))
@@ -185,4 +231,18 @@ test "every reply is the model's in a long session that keeps digging" (seed: In
   }
 
   expect_agreement(seed, turns)
+}
+
+test "loans are the model's at each level on the way down into nested errands" (seed: Int) {
+  set_time_limit(120s)
+  var rng = random.new(seed), session = Session.new(seed), model = Model { seed }
+
+  // An errand is a middle part. The numbers grow long enough to need a line to themselves.
+  for depth in 1..=18 {
+    part: Part = if depth >= 3 and depth % 2 == 1 { :second } else { Part.all[rng.below(3)] }
+    take_turn(edit session, edit model, :aim(:open, :dotted([part])))
+    take_turn(edit session, edit model, :aim(:loans, :dotted([Part.all[rng.below(3)]])))
+  }
+
+  take_turn(edit session, edit model, :aim(:loans, :unnamed))
 }

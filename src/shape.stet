@@ -45,6 +45,12 @@ pub spec fn Shape.hides(self, address: [Part]) -> Bool {
   address.size > 0 and (self is :folded or @part(address[0]).hides(address[1..]))
 }
 
+// How many of the passages around this one are open.
+pub fn Shape.open_depth(self, address: [Part]) -> Int {
+  if self is :folded or address.is_empty() { return 0 }
+  1 + @part(address[0]).open_depth(address[1..])
+}
+
 // The addresses of the sentences that show: all of them, once each, and in the story's order.
 pub spec fn Shape.showing(self) -> [[Part]] {
   claim result.size > 0

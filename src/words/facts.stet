@@ -21,9 +21,11 @@ pub fn facts(world: World) -> List<Text> {
   clauses.map(clause => punctuate(clause))
 }
 
+pub fn tool_name(owner: Helper) -> Text { "{owner.title()}'s {owner.tool()}" }
+
 fn holding(remedy: Remedy) -> Text {
   match remedy {
-    :tool_of(helper) => "she has {helper.title()}'s {helper.tool()} on loan"
+    :tool_of(helper) => "she has {tool_name(helper)} on loan"
     :trifle(trifle) => "she has {with_article(trifle.noun)}"
   }
 }
