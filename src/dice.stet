@@ -12,6 +12,10 @@ pub fn Dice.for_part(self, part: Part) -> Dice { Dice { count: @count *% 3 +% u6
 // For an event that's told again, which moves on through the choices instead of circling a few.
 pub fn Dice.again(self) -> Dice { Dice { count: @count +% 13 } }
 
+// For a second choice, which would otherwise always go with the same first one. Neighbors still
+// take the choices in turn, but skip one now and then.
+pub fn Dice.staggered(self) -> Dice { Dice { count: @count +% @count / 7 } }
+
 // Neighbors take the choices in turn, which repeats less than chance would. Keep the number of
 // choices from being a multiple of three, or the same part of each passage would get the same few.
 pub fn Dice.turn(self, choices: Int) -> Int {

@@ -102,7 +102,18 @@ fn clear_of_lair(world: World, route: Route) -> World {
   World { ..World.beginning(world.keeper), place: route.homeward.place, crown: :carried }
 }
 
+// The trouble that she is meeting or putting right.
+fn Event.trouble(self) -> Trouble? {
+  if self is :overcome(trouble) { return trouble }
+
+  :step(step) | :beat(step, _) = self else return none
+  :meet(trouble) | :remedy(trouble) | :part_with(_, trouble) = step else return none
+  trouble
+}
+
 pub fn Event.can_happen(self, world: World) -> Bool {
+  if @trouble() is some(trouble) and not trouble.belongs_at(world.place) { return false }
+
   match self {
     :get_crown(_) | :seek_crown(_) => world == World.beginning(world.keeper)
     :win_crown(_) => world == outside_lair(world)

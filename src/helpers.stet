@@ -22,24 +22,25 @@ pub table Person | title: Str           | tool: Str         | home: Place {
   goldsmith      | "the goldsmith"      | "touchstone"      | :throne_room
 }
 
-// Creatures turn up wherever she is, and so their tools are borrowed again and again.
-pub table Creature | title: Str        | tool: Str {
-  field_mouse      | "the field mouse" | "needle"
-  spider           | "the spider"      | "reel of silk"
-  hedgehog         | "the hedgehog"    | "comb"
-  wren             | "the wren"        | "feather"
-  toad             | "the toad"        | "flask"
-  glow_worm        | "the glow-worm"   | "lantern"
-  beetle           | "the beetle"      | "pair of tweezers"
-  bee              | "the bumblebee"   | "honey pot"
-  moth             | "the moth"        | "fan"
-  mole             | "the mole"        | "spoon"
-  cricket          | "the cricket"     | "fiddle"
-  dormouse         | "the dormouse"    | "muff"
-  squirrel         | "the squirrel"    | "brush"
-  snail            | "the snail"       | "jar of salve"
-  woodpecker       | "the woodpecker"  | "hammer"
-  ant              | "the ant"         | "oil can"
+// Creatures lend their tools again and again. One that has no home turns up wherever she is.
+pub table Creature | title: Str        | tool: Str          | home: Place? {
+  field_mouse      | "the field mouse" | "needle"           | none
+  spider           | "the spider"      | "reel of silk"     | none
+  hedgehog         | "the hedgehog"    | "comb"             | none
+  wren             | "the wren"        | "feather"          | none
+  toad             | "the toad"        | "flask"            | none
+  glow_worm        | "the glow-worm"   | "lantern"          | none
+  beetle           | "the beetle"      | "pair of tweezers" | none
+  bee              | "the bumblebee"   | "honey pot"        | none
+  moth             | "the moth"        | "fan"              | none
+  mole             | "the mole"        | "spoon"            | none
+  cricket          | "the cricket"     | "fiddle"           | none
+  dormouse         | "the dormouse"    | "muff"             | none
+  squirrel         | "the squirrel"    | "brush"            | none
+  snail            | "the snail"       | "jar of salve"     | none
+  woodpecker       | "the woodpecker"  | "hammer"           | none
+  ant              | "the ant"         | "oil can"          | none
+  weevil           | "the weevil"      | "bodkin"           | :mill
 }
 
 pub type Helper = person(Person) | creature(Creature)
@@ -61,6 +62,6 @@ pub fn Helper.tool(self) -> Str {
 pub fn Helper.is_found_at(self, place: Place) -> Bool {
   match self {
     :person(person) => person.home == place
-    :creature(_) => true
+    :creature(creature) => creature.home is none or creature.home == place
   }
 }

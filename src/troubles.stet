@@ -1,5 +1,7 @@
 // What gets in her way, and what it takes to put each thing right.
 import ./helpers { Creature, Helper, Person }
+import ./mishaps { Mishap }
+import ./places { Place }
 import ./powers { Power }
 import ./snags { Hitch, Snag }
 
@@ -29,6 +31,7 @@ pub type Trouble =
   | chore(Person)           // what a person wants done in return for a loan
   | wish(Creature, Trifle)  // what a creature wants in return for one
   | snag(Snag)
+  | mishap(Mishap)
   | hitch(Hitch, Helper)
 
 // Things that belong to nobody. There's always another to be found, wherever she is.
@@ -77,6 +80,7 @@ pub fn Trouble.remedy(self) -> Remedy {
     :chore(person) => chore_remedy(person)
     :wish(_, trifle) => :trifle(trifle)
     :snag(snag) => snag.remedy
+    :mishap(mishap) => mishap.remedy
     :hitch(hitch, _) => hitch.remedy
   }
 }
@@ -85,13 +89,26 @@ pub fn Trouble.remedy(self) -> Remedy {
 pub fn Trouble.needs(self) -> [Power] {
   match self {
     :snag(snag) => snag.needs
+    :mishap(mishap) => mishap.needs
     :hitch(hitch, _) => hitch.needs
     :trial(_) | :chore(_) | :wish(_, _) => []
   }
 }
 
+// A trouble stays in its own place, or with the helper whom it concerns.
+pub fn Trouble.belongs_at(self, place: Place) -> Bool {
+  match self {
+    :trial(trial) => trial.helper.home == place
+    :chore(person) => person.home == place
+    :wish(creature, _) => Helper.creature(creature).is_found_at(place)
+    :snag(_) => true
+    :mishap(mishap) => mishap.place == place
+    :hitch(_, helper) => helper.is_found_at(place)
+  }
+}
+
 // A sudden trouble is upon her from its first beat, so it can't strike again while it's being told.
-pub fn Trouble.is_sudden(self) -> Bool { self is :snag(_) | :hitch(_, _) }
+pub fn Trouble.is_sudden(self) -> Bool { self is :snag(_) | :mishap(_) | :hitch(_, _) }
 
 pub table chore_remedy(person: Person) -> Remedy {
   :eel_catcher => :tool_of(:creature(:spider))

@@ -3,6 +3,8 @@ import ./address { Part }
 import ./dice { Dice }
 import ./events { Event, Step }
 import ./gestures { Manner }
+import ./luck { Lot }
+import ./mishaps
 import ./places { defenses }
 import ./snags
 import ./troubles { Trouble, prices }
@@ -78,9 +80,8 @@ pub fn unfold(event: Event, world: World, dice: Dice, is_retold: Bool = false) -
     }
     :beat(step, beat) => {
       doing = manner(step, beat, dice)
-      others = snags.hindering(doing).filter(snag => step != :meet(snag))
-      if choose_trouble(others, world, dice) is some(snag) and not dice.one_in(3) {
-        set_back(event, snag)
+      if choose_setback(luck.roll(dice), step, doing, world) is some(setback) {
+        set_back(event, setback)
       } else {
         slow_down(event, doing, world, dice)
       }
@@ -94,6 +95,19 @@ fn hitches(step: Step) -> List<Trouble> {
     :give_back(helper) => snags.delaying(:returning, helper)
     else => []
   }
+}
+
+// What holds up one beat of a step, if anything does.
+fn choose_setback(lot: Lot, step: Step, doing: Manner, world: World) -> Trouble? {
+  claim if result is some(trouble) { world.has_room_for(trouble) }
+
+  (setbacks, dice) = match lot {
+    :snag(which) => (snags.hindering(doing), which)
+    :mishap(which) => (mishaps.at(world.place), which)
+    :calm => return none
+  }
+
+  choose_trouble(setbacks.filter(setback => step != :meet(setback)), world, dice)
 }
 
 // Returns none if the world has room for none of them.

@@ -32,6 +32,7 @@ test "when every remedy is spoken for, a beat and a loan still open, with no new
 ) {
   var world = World.beginning(:giant)
   for snag in snags.Snag.all { world = world.with_trouble(:snag(snag), true) }
+  for mishap in mishaps.at(:mill) { world = world.with_trouble(mishap, true) }
   for wish in prices(:creature(:ant)) { world = world.with_trouble(wish, true) }
 
   event = each(Event.beat(:pause(:hum), :first), Event.borrow(:creature(:ant)))

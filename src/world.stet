@@ -51,10 +51,11 @@ pub fn World.is_fit_for(self, trouble: Trouble) -> Bool {
   @with_trouble(trouble, false).allows(trouble.needs())
 }
 
-// A trouble is only brought into the tale if its remedy is there to be had and isn't spoken for,
-// and she is in a state to deal with it.
+// A trouble is only brought into the tale if it belongs where she is, its remedy is there to be had
+// and isn't spoken for, and she is in a state to deal with it.
 pub fn World.has_room_for(self, trouble: Trouble) -> Bool {
-  @trouble_needing(trouble.remedy()) is none
+  trouble.belongs_at(@place)
+    and @trouble_needing(trouble.remedy()) is none
     and @can_get(trouble.remedy())
     and @allows(trouble.needs())
 }

@@ -78,7 +78,8 @@ test "a reader finds no contradiction, wherever the digging leads" (seed: Int) {
 
 test "she finds nothing in the wizard's study once she has fled from it" {
   expect passage("2.3.3.2").contains("banister")
-  expect not passage("2.3.3.3.2.1.1.2.1").contains("inkwell")
+  outside = passage("2.3.3.3", 7)
+  expect outside.contains("among the nettles") and not outside.contains("inkwell")
 }
 
 test "whatever she finds on a journey is within her reach" {
@@ -100,8 +101,8 @@ test "while she is off the ground, she does nothing on it" {
 }
 
 test "she asks for no fan while she is blushing too hard to speak" {
-  expect passage("1.2.2.1.1.2.1").contains("blushed too hard to speak")
-  expect not passage("1.2.2.1.1.2.2.1.1.2").contains("She asked")
+  expect passage("1.1.2.2.2.3.3.3.1").contains("blushed too hard to speak")
+  expect not passage("1.1.2.2.2.3.3.3.2.1.1.2").contains("She asked")
 }
 
 test "she says nothing and persuades nobody with a voice that only croaks" {
@@ -135,8 +136,8 @@ test "she looks at nothing while a creature hides what she gave it" {
 }
 
 test "she doesn't flex fingers that are as stiff as clothes pegs" {
-  expect passage("3.3.3.2.2.2.1.1.2").contains("as stiff as clothes pegs")
-  expect passage("3.3.3.2.2.2.1.2.1", 5).count("flexed her fingers") == 0
+  expect passage("1.1.2.2.2.3.1.2.2.3.1.2").contains("as stiff as clothes pegs")
+  expect passage("1.1.2.2.2.3.1.2.2.3.2.1", 5).count("flexed her fingers") == 0
 }
 
 test "she finds no dock leaf in a teapot that had nothing in it" {
@@ -148,7 +149,9 @@ test "she finds no dock leaf in a teapot that had nothing in it" {
 
 test "her apron doesn't come off or get smoothed flat with the crown bundled in it" {
   expect passage("2.3.3.1") == "She bundled the crown into her apron."
-  expect not passage(each("2.3.3.1.3.3.3.1.2", "3.2.2.1.1.2.2.3.1")).contains("apron")
+  carrying = passage("3.2.2", 7)
+  expect carrying.contains("shawl slid down") and carrying.contains("smoothed her collar")
+  expect not carrying.contains("apron")
 }
 
 test "she doesn't plait her hair with her fingers crossed" {
@@ -157,13 +160,15 @@ test "she doesn't plait her hair with her fingers crossed" {
 }
 
 test "she doesn't go for a comb once she has begun to hold still" {
-  expect passage("2.2.1.2.3.1.3.2.1").contains("She went to the hedgehog")
-  expect not passage("2.2.1.2.3.1.1").contains("stopped her feet")
+  expect passage("1.1.2.2.1.3.2.2.2.1.3.1.3.2.1").contains("She went to the hedgehog")
+  expect not passage("1.1.2.2.1.3.2.2.2.1.3.1.1").contains("stopped her feet")
 }
 
 test "she isn't only a miller's daughter once she is queen" {
-  expect passage("3.3.3.3.3.3.2.2").contains("was queen")
-  expect not passage("3.3.3.3.3.3.2.3.2.3.1.1").contains("only a miller's daughter")
+  expect passage("3.3.3.3.2.2", seed: 12).contains("was queen")
+  losing_heart = passage("3.3.3.3.2.3.2.3.1.1", seed: 12)
+  expect losing_heart.contains("how small she was")
+  expect not losing_heart.contains("only a miller's daughter")
 }
 
 test "whatever follows her crowning suits a queen" {
@@ -172,13 +177,13 @@ test "whatever follows her crowning suits a queen" {
 }
 
 test "she does nothing boldly once her nerve has failed" {
-  expect passage("1.2.1.2.2.1.1.2.1").contains("her nerve failed")
-  expect not passage("1.2.1.2.2.1.1.2.2.2.1").contains("boldly")
+  expect passage("1.1.2.3.1.2.2.1.1.2.1").contains("her nerve failed")
+  expect not passage("1.1.2.3.1.2.2.1.1.2.2.2.1").contains("boldly")
 }
 
 test "a numb knuckle doesn't smart" {
-  expect passage("1.2.1.1.3.2.1").contains("her fingers went numb")
-  expect not passage("1.2.1.1.3.2.2.2.1.1.2").contains("smart")
+  expect passage("1.1.2.1.1.3.2.3.2.1").contains("her fingers went numb")
+  expect not passage("1.1.2.1.1.3.2.3.2.2.2.1.1.2").contains("smart")
 }
 
 // Otherwise new words for a trouble could leave the reader with nothing to check.

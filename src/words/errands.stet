@@ -3,6 +3,7 @@ import ../dice { Dice }
 import ../troubles { Trouble }
 import ../world { World }
 import ./chores
+import ./local_setbacks
 import ./scripts { Script }
 import ./setbacks
 import ./trials
@@ -14,6 +15,7 @@ pub fn script(trouble: Trouble, world: World, dice: Dice) -> Script {
     :chore(person) => chores.script(person, dice)
     :wish(creature, trifle) => trifles.wish(creature, trifle, world, dice)
     :snag(snag) => setbacks.snag_script(snag, dice)
+    :mishap(mishap) => local_setbacks.script(mishap, dice)
     :hitch(hitch, helper) => setbacks.hitch_script(hitch, helper, dice)
   }
 }

@@ -1,5 +1,6 @@
 // Says what is true at one point in the tale.
 import ../helpers { Helper }
+import ../mishaps { Mishap }
 import ../snags { Hitch, Snag }
 import ../troubles { Remedy, Trial, Trouble, all_remedies }
 import ../world { World }
@@ -36,6 +37,7 @@ fn outstanding(trouble: Trouble) -> Text {
     :chore(person) => "{person.title} is waiting for a favor"
     :wish(creature, trifle) => "{creature.title} wants {with_article(trifle.noun)}"
     :snag(snag) => "she is troubled by {snag_name(snag)}"
+    :mishap(mishap) => "she is held up by {mishap_name(mishap)}"
     :hitch(hitch, helper) => hitch_fact(hitch, helper)
   }
 }
@@ -81,6 +83,13 @@ table snag_name(snag: Snag) -> Str {
   :drowsiness      => "sleepiness"
   :shadow          => "a shadow"
   :cobweb          => "a cobweb"
+}
+
+table mishap_name(mishap: Mishap) -> Str {
+  :split_sack     => "a split flour sack"
+  :swinging_hoist => "a swinging hoist"
+  :mixed_grain    => "barley in the wheat"
+  :sprung_hoop    => "a bran tub with its hoop off"
 }
 
 fn hitch_fact(hitch: Hitch, helper: Helper) -> Text {

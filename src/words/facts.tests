@@ -59,6 +59,13 @@ table snag_word(snag: Snag) -> Str {
   :cobweb          => "cobweb"
 }
 
+table mishap_word(mishap: Mishap) -> Str {
+  :split_sack     => "flour sack"
+  :swinging_hoist => "hoist"
+  :mixed_grain    => "barley"
+  :sprung_hoop    => "bran tub"
+}
+
 fn hitch_signs(hitch: Hitch, helper: Helper) -> List<Text> {
   tool = "the {helper.tool()} "
   match hitch {
@@ -86,6 +93,7 @@ fn Fact.signs(self) -> List<Text> {
     :faces(:chore(person)) => [person.title, "is waiting"]
     :faces(:wish(creature, trifle)) => ["{creature.title} wants", " {trifle.noun} "]
     :faces(:snag(snag)) => ["she is troubled", snag_word(snag)]
+    :faces(:mishap(mishap)) => ["she is held up", " {mishap_word(mishap)}"]
     :faces(:hitch(hitch, helper)) => hitch_signs(hitch, helper)
     :holds(:tool_of(helper)) => ["she has {helper.title()}'s", " {helper.tool()} on loan"]
     :holds(:trifle(trifle)) => ["she has a {trifle.noun} "]
@@ -100,6 +108,7 @@ fn all_troubles() -> List<Trouble> {
     + Person.all.map(person => Trouble.chore(person))
     + Creature.all.flat_map(creature => Trifle.all.map(trifle => Trouble.wish(creature, trifle)))
     + Snag.all.map(snag => Trouble.snag(snag))
+    + Mishap.all.map(mishap => Trouble.mishap(mishap))
     + Hitch.all.flat_map(hitch => helpers.map(helper => Trouble.hitch(hitch, helper)))
 }
 
@@ -170,11 +179,12 @@ test "facts say all that's tracked and nothing else, however much has piled up" 
 }
 
 // Otherwise `facts` and the words above could agree with each other, and not with the story.
-test "facts call each trial and snag what the tale calls it" {
+test "facts call each trial, snag and mishap what the tale calls it" {
   for trouble in all_troubles() {
     word = match trouble {
       :trial(trial) => trial_word(trial)
       :snag(snag) => snag_word(snag)
+      :mishap(mishap) => mishap_word(mishap)
       else => continue
     }
 

@@ -2,6 +2,7 @@
 // World or at the tables of words, so it catches words that the tracked facts don't bear out.
 import ../address { Part }
 import ../helpers { Creature }
+import ../powers { Power }
 import ../sentence { Sentence }
 import ./telling { tell }
 
@@ -235,6 +236,17 @@ test "the reader goes by the order of the words within a sentence" {
   expect not hiccups.is_ignored_by(Line("She got rid of her hiccups, and said thank you."))
   expect hiccups.holds_after(Line("She lost her hiccups, and got the hiccups again."), true)
   expect not hiccups.holds_after(Line("She got the hiccups, and lost her hiccups."), false)
+}
+
+// Whether the reader would object to the words while she is without the power.
+pub fn calls_for(text: Str, power: Power) -> Bool {
+  plight = match power {
+    :speak => speechless([], [])
+    :see => sightless([], [])
+    :use_fingers => clumsy([], [])
+  }
+
+  plight.is_ignored_by(Line(text))
 }
 
 fn object_to(sentence: Sentence, reason: Str) {

@@ -7,9 +7,9 @@ import ./scripts { Script, attempt }
 import ./wording { Wording, with_article }
 
 // `cause` and `effect` are the first two beats of `arises`.
-data Setback { arises: Text, cause: Text, effect: Text, solved: Text, remedied: Text }
+pub data Setback { arises: Text, cause: Text, effect: Text, solved: Text, remedied: Text }
 
-fn Setback.script(self, remedy: Remedy, dice: Dice) -> Script {
+pub fn Setback.script(self, remedy: Remedy, dice: Dice) -> Script {
   thing = with_article(remedy.noun())
   realizes = dice.pick([
     "she knew that there would be no getting on without {thing}",

@@ -28,7 +28,7 @@ pub fn tell(sentence: Sentence) -> Text {
   }
 
   match sentence.event {
-    :step(:meet(:snag(_))) => punctuate("{sentence.dice.pick(interruptions)} {words}")
+    :step(:meet(:snag(_) | :mishap(_))) => punctuate("{sentence.dice.pick(interruptions)} {words}")
     :step(:meet(:hitch(_, _))) => punctuate("but {words}")
     _ if sentence.is_retold => punctuate("{sentence.dice.pick(resumptions)} {words}")
     else => punctuate(words)

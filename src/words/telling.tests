@@ -46,6 +46,12 @@ fn expect_words_to_match(sentence: Sentence) {
     if text.contains(person.title) { expect person.home == sentence.before.place }
   }
 
+  for creature in Creature.all {
+    if creature.home is some(home) and text.contains(creature.title) {
+      expect home == sentence.before.place
+    }
+  }
+
   match sentence.event {
     :borrow(helper) | :step(:take_loan(helper) | :give_back(helper)) =>
       expect text.contains(helper.title()) and text.contains(helper.tool())

@@ -98,6 +98,7 @@ table purpose(creature: Creature) -> Str {
   :snail       => "to put on the mantelpiece"
   :woodpecker  => "to stop up a drafty hole"
   :ant         => "to carry home and be admired for"
+  :weevil      => "to make a change from flour"
 }
 
 const rubbish = ["an earwig", "some fluff", "a bent straw", "half an eggshell", "a smell"]
