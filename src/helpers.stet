@@ -41,6 +41,11 @@ pub table Creature | title: Str        | tool: Str          | home: Place? {
   woodpecker       | "the woodpecker"  | "hammer"           | none
   ant              | "the ant"         | "oil can"          | none
   weevil           | "the weevil"      | "bodkin"           | :mill
+  woodlouse        | "the woodlouse"   | "stick of chalk"   | :wood
+  water_vole       | "the water vole"  | "paddle"           | :river
+  newt             | "the newt"        | "candle snuffer"   | :marsh
+  marmot           | "the marmot"      | "ice pick"         | :pass
+  leveret          | "the leveret"     | "compass"          | :moor
 }
 
 pub type Helper = person(Person) | creature(Creature)

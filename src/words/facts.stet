@@ -86,10 +86,30 @@ table snag_name(snag: Snag) -> Str {
 }
 
 table mishap_name(mishap: Mishap) -> Str {
-  :split_sack     => "a split flour sack"
-  :swinging_hoist => "a swinging hoist"
-  :mixed_grain    => "barley in the wheat"
-  :sprung_hoop    => "a bran tub with its hoop off"
+  :split_sack      => "a split flour sack"
+  :swinging_hoist  => "a swinging hoist"
+  :mixed_grain     => "barley in the wheat"
+  :sprung_hoop     => "a bran tub with its hoop off"
+  :shifting_trees  => "trees that change places"
+  :wasps           => "angry wasps"
+  :fairy_ring      => "a broken fairy ring"
+  :fallen_owlet    => "a fallen owlet"
+  :swan            => "a quarrelsome swan"
+  :crumbling_bank  => "a crumbling riverbank"
+  :stranded_salmon => "a stranded salmon"
+  :giddiness       => "a giddy head"
+  :wisp            => "a will-o'-the-wisp"
+  :leech           => "a leech"
+  :marsh_gas       => "a stink of marsh gas"
+  :gossiping_reeds => "the gossip of the reeds"
+  :black_ice       => "black ice"
+  :echo            => "an echo"
+  :thin_air        => "the thin mountain air"
+  :loose_icicles   => "falling icicles"
+  :pixie           => "a pixie's muddling"
+  :ghost           => "a highwayman's ghost"
+  :snare           => "a poacher's snare"
+  :midges          => "a cloud of midges"
 }
 
 fn hitch_fact(hitch: Hitch, helper: Helper) -> Text {

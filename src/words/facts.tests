@@ -60,10 +60,30 @@ table snag_word(snag: Snag) -> Str {
 }
 
 table mishap_word(mishap: Mishap) -> Str {
-  :split_sack     => "flour sack"
-  :swinging_hoist => "hoist"
-  :mixed_grain    => "barley"
-  :sprung_hoop    => "bran tub"
+  :split_sack      => "flour sack"
+  :swinging_hoist  => "hoist"
+  :mixed_grain     => "barley"
+  :sprung_hoop     => "bran tub"
+  :shifting_trees  => "trees"
+  :wasps           => "wasps"
+  :fairy_ring      => "fairy ring"
+  :fallen_owlet    => "owlet"
+  :swan            => "swan"
+  :crumbling_bank  => "riverbank"
+  :stranded_salmon => "salmon"
+  :giddiness       => "giddy"
+  :wisp            => "will-o'-the-wisp"
+  :leech           => "leech"
+  :marsh_gas       => "marsh gas"
+  :gossiping_reeds => "gossip"
+  :black_ice       => "black ice"
+  :echo            => "echo"
+  :thin_air        => "mountain air"
+  :loose_icicles   => "icicles"
+  :pixie           => "pixie"
+  :ghost           => "ghost"
+  :snare           => "snare"
+  :midges          => "midges"
 }
 
 fn hitch_signs(hitch: Hitch, helper: Helper) -> List<Text> {

@@ -38,5 +38,150 @@ fn words(mishap: Mishap) -> Setback {
       solved: "she put the bran tub back together",
       remedied: "she drove the hoop back onto the tub with the hammer",
     }
+
+    :shifting_trees => Setback {
+      arises: "the trees changed places behind her back",
+      cause: "roots creaked and shuffled behind her",
+      effect: "not one of the trees was where she had left it",
+      solved: "she made the trees keep their places",
+      remedied: "she numbered the trees with the chalk, and shamed them back into line",
+    }
+    :wasps => Setback {
+      arises: "she stirred up a nest of wasps",
+      cause: "she stumbled against a rotten log",
+      effect: "wasps came boiling out of the log, wanting to know who had knocked",
+      solved: "she made her peace with the wasps",
+      remedied: "she bought off the wasps with a dribble from the honey pot",
+    }
+    :fairy_ring => Setback {
+      arises: "she broke a fairy ring",
+      cause: "she kicked over a small red mushroom",
+      effect: "the mushroom had been part of a fairy ring, and bad luck leaked through the gap",
+      solved: "she closed the fairy ring",
+      remedied: "she stood the fallen mushroom back in its ring, splinted with the pin",
+    }
+    :fallen_owlet => Setback {
+      arises: "an owlet tumbled out of an oak, and landed in front of her",
+      cause: "there was a scrabbling in the branches overhead",
+      effect: "an owlet landed in front of her, and screamed for its mother",
+      solved: "she sent the owlet home",
+      remedied: "she hauled the owlet back up to its branch in a sling of silk",
+    }
+
+    :swan => Setback {
+      arises: "a swan came up the bank to pick a quarrel",
+      cause: "something hissed in the rushes",
+      effect: "a swan stalked out of the river, with its wings up and its mind made up",
+      solved: "she sent the swan about its business",
+      remedied: "she steered the swan back into the river with the paddle",
+    }
+    :crumbling_bank => Setback {
+      arises: "the riverbank began to crumble beside her",
+      cause: "the current gnawed at the bank",
+      effect: "a slice of the bank slid into the river, and a crack crept toward her",
+      solved: "she shored up the riverbank",
+      remedied: "she drove a row of stakes along the bank with the hammer",
+    }
+    :stranded_salmon => Setback {
+      arises: "a salmon leapt too far, and stranded itself beside her",
+      cause: "a salmon as long as herself leapt out of the river",
+      effect: "the salmon came down on dry land, and lay there flapping and ashamed",
+      solved: "she got the salmon back into the river",
+      remedied: "she greased a slipway from the oil can, and launched the salmon",
+    }
+    :giddiness => Setback {
+      arises: "the rush of the river made her giddy",
+      cause: "an eddy went round and round beside the bank",
+      effect: "her head went round with the eddy, and would not stop",
+      solved: "she got over her giddiness",
+      remedied: "she steadied her head with a pull at the flask",
+    }
+
+    :wisp => Setback {
+      arises: "a will-o'-the-wisp began luring her toward the deep pools",
+      cause: "a blue flame bobbed up out of the bog",
+      effect: "the will-o'-the-wisp beckoned, and her feet itched to follow",
+      solved: "she put out the will-o'-the-wisp",
+      remedied: "she clapped the snuffer over the will-o'-the-wisp",
+    }
+    :leech => Setback {
+      arises: "a leech took hold of her shin",
+      cause: "something cold came looping out of the bog",
+      effect: "a leech settled on her shin, and began its dinner",
+      solved: "she parted company with the leech",
+      remedied: "she pried the leech off with the spoon",
+    }
+    :marsh_gas => Setback {
+      arises: "the bog let out a great stink of marsh gas",
+      cause: "a bubble as big as a cheese swelled up in the mud",
+      effect: "the bubble burst, and the stink of a thousand bad eggs settled around her",
+      solved: "she made the marsh air fit to breathe",
+      remedied: "she crushed the mint until it drove out the stink",
+    }
+    :gossiping_reeds => Setback {
+      arises: "the reeds got hold of her name, and began to gossip",
+      cause: "one reed whispered her name to the next",
+      effect: "the gossip ran all over the marsh, getting worse as it went",
+      solved: "she put a stop to the reeds' gossip",
+      remedied: "she gagged the loudest of the reeds with the string",
+    }
+
+    :black_ice => Setback {
+      arises: "black ice spread over the rocks where she meant to step",
+      cause: "a trickle of meltwater crept over the rocks in front of her",
+      effect: "the trickle froze into black ice, as slick as a buttered plate",
+      solved: "she got the better of the black ice",
+      remedied: "she chipped away the black ice with the pick",
+    }
+    :echo => Setback {
+      arises: "an echo got hold of her footsteps, and would not stop",
+      cause: "her boot rang on a rock",
+      effect: "the echo went from cliff to cliff, and came back louder each time",
+      solved: "she hushed the echo",
+      remedied: "she smothered the echo in the muff as it went by",
+    }
+    :thin_air => Setback {
+      arises: "the mountain air grew too thin for her",
+      cause: "the wind went off with the best of the mountain air",
+      effect: "she got only half a lungful from each breath",
+      solved: "she got her wind back",
+      remedied: "she swept together enough air for a proper breath with the fan",
+    }
+    :loose_icicles => Setback {
+      arises: "icicles began dropping from the crag overhead",
+      cause: "the sun got at the crag overhead",
+      effect: "an icicle stuck quivering in the ground, and a row of others made ready to follow",
+      solved: "she made the crag safe to pass under",
+      remedied: "she knocked down the loosest icicles with the ice pick",
+    }
+
+    :pixie => Setback {
+      arises: "a pixie muddled her north with her south",
+      cause: "something giggled in the bracken",
+      effect: "a pixie ran three times around her, and north and south changed places",
+      solved: "she got her bearings back",
+      remedied: "she put north back where it belonged with the compass",
+    }
+    :ghost => Setback {
+      arises: "a highwayman's ghost demanded her money or her life",
+      cause: "hoofbeats came over the moor, with no horse in them",
+      effect: "a highwayman's ghost drew up, and bade her stand and deliver",
+      solved: "she paid off the ghost",
+      remedied: "she fobbed the ghost off with the button, stuck in the turf like a lost shilling",
+    }
+    :snare => Setback {
+      arises: "a poacher's snare closed on her ankle, and came along with her",
+      cause: "a loop of wire lay hidden in the heather",
+      effect: "the snare closed on her ankle, and trailed after her, peg and all",
+      solved: "she got out of the snare",
+      remedied: "she slipped the snare off her ankle with a smear of salve",
+    }
+    :midges => Setback {
+      arises: "a cloud of midges rose out of the heather",
+      cause: "the air over the moor began to whine",
+      effect: "midges settled on her by the hundred, and set her itching",
+      solved: "she got clear of the midges",
+      remedied: "she sent the midges off downwind with the fan",
+    }
   }
 }

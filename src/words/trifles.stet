@@ -99,6 +99,11 @@ table purpose(creature: Creature) -> Str {
   :woodpecker  => "to stop up a drafty hole"
   :ant         => "to carry home and be admired for"
   :weevil      => "to make a change from flour"
+  :woodlouse   => "to curl up around"
+  :water_vole  => "to mark how high the floods come"
+  :newt        => "to cheer up the bottom of a pool"
+  :marmot      => "to dream about all winter"
+  :leveret     => "to run rings around"
 }
 
 const rubbish = ["an earwig", "some fluff", "a bent straw", "half an eggshell", "a smell"]
