@@ -46,6 +46,12 @@ pub table Creature | title: Str        | tool: Str          | home: Place? {
   newt             | "the newt"        | "candle snuffer"   | :marsh
   marmot           | "the marmot"      | "ice pick"         | :pass
   leveret          | "the leveret"     | "compass"          | :moor
+  shrew            | "the shrew"       | "sponge"           | :giants_door
+  silverfish       | "the silverfish"  | "toasting fork"    | :giants_hall
+  lizard           | "the lizard"      | "trowel"           | :cave_mouth
+  salamander       | "the salamander"  | "pair of tongs"    | :dragons_den
+  ladybird         | "the ladybird"    | "pair of shears"   | :tower_foot
+  bookworm         | "the bookworm"    | "blotter"          | :wizards_study
 }
 
 pub type Helper = person(Person) | creature(Creature)

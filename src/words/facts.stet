@@ -110,6 +110,30 @@ table mishap_name(mishap: Mishap) -> Str {
   :ghost           => "a highwayman's ghost"
   :snare           => "a poacher's snare"
   :midges          => "a cloud of midges"
+  :spilt_milk      => "a flood of milk"
+  :wormhole_gale   => "a gale from a wormhole"
+  :bell_wire       => "a trembling doorbell"
+  :giants_sock     => "a giant's sock"
+  :mousetrap       => "a giant's mousetrap"
+  :pepper          => "a sneeze that she must keep quiet"
+  :runaway_pea     => "a runaway pea"
+  :gravy_tracks    => "a trail of gravy"
+  :steam_jet       => "a jet of steam"
+  :old_bones       => "a litter of old bones"
+  :smoking_soles   => "smoking soles"
+  :vulture         => "a hopeful vulture"
+  :live_coal       => "a coal beside the gunpowder"
+  :sliding_coins   => "sliding coins"
+  :greed           => "a dragonish greed"
+  :music_box       => "a music box"
+  :creeper         => "a rude creeper"
+  :gargoyle        => "a spitting gargoyle"
+  :mandrake        => "a howling mandrake"
+  :cows_tail       => "a cow's tail"
+  :inkblot         => "a telltale inkblot"
+  :biting_book     => "a biting book"
+  :brass_moon      => "a stray brass moon"
+  :skull           => "a skull that wants a password"
 }
 
 fn hitch_fact(hitch: Hitch, helper: Helper) -> Text {

@@ -84,6 +84,30 @@ table mishap_word(mishap: Mishap) -> Str {
   :ghost           => "ghost"
   :snare           => "snare"
   :midges          => "midges"
+  :spilt_milk      => "milk"
+  :wormhole_gale   => "gale"
+  :bell_wire       => "doorbell"
+  :giants_sock     => "sock"
+  :mousetrap       => "mousetrap"
+  :pepper          => "sneeze"
+  :runaway_pea     => "pea"
+  :gravy_tracks    => "gravy"
+  :steam_jet       => "steam"
+  :old_bones       => "bones"
+  :smoking_soles   => "soles"
+  :vulture         => "vulture"
+  :live_coal       => "coal"
+  :sliding_coins   => "coins"
+  :greed           => "greed"
+  :music_box       => "music box"
+  :creeper         => "creeper"
+  :gargoyle        => "gargoyle"
+  :mandrake        => "mandrake"
+  :cows_tail       => "tail"
+  :inkblot         => "inkblot"
+  :biting_book     => "book"
+  :brass_moon      => "moon"
+  :skull           => "skull"
 }
 
 fn hitch_signs(hitch: Hitch, helper: Helper) -> List<Text> {

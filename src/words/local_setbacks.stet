@@ -183,5 +183,179 @@ fn words(mishap: Mishap) -> Setback {
       solved: "she got clear of the midges",
       remedied: "she sent the midges off downwind with the fan",
     }
+
+    :spilt_milk => Setback {
+      arises: "one of the giant's milk bottles flooded the path",
+      cause: "one of the giant's milk bottles slopped over",
+      effect: "the milk spread across the path, as wide as a duck pond",
+      solved: "she dried up the spilt milk",
+      remedied: "she sopped up the milk with the sponge",
+    }
+    :wormhole_gale => Setback {
+      arises: "a gale blew out of a wormhole in the giant's door",
+      cause: "a wormhole began to whistle, low in the giant's door",
+      effect: "the draft from the wormhole rose to a gale, and sent her staggering",
+      solved: "she stopped the gale",
+      remedied: "she bunged the wormhole with the hazelnut",
+    }
+    :bell_wire => Setback {
+      arises: "she set the giant's doorbell trembling, on the very edge of ringing",
+      cause: "she brushed against a wire beside the giant's door",
+      effect: "far overhead the giant's doorbell began to tremble, and threatened to ring",
+      solved: "she kept the doorbell from giving her away",
+      remedied: "she steadied the doorbell's wire with a guy rope of silk",
+    }
+    :giants_sock => Setback {
+      arises: "one of the giant's socks blew off the line, and landed in her way",
+      cause: "something flapped on the giant's washing line",
+      effect: "a sock as long as a barge flopped down in front of her",
+      solved: "she got the giant's sock out of her way",
+      remedied: "she picked out a loose end with the needle, and unraveled the sock",
+    }
+
+    :mousetrap => Setback {
+      arises: "she found one of the giant's mousetraps set right in her way",
+      cause: "there came a strong smell of cheese",
+      effect: "a mousetrap as big as a hay cart stood in her way, quivering to go off",
+      solved: "she made the mousetrap harmless",
+      remedied: "she let down the mousetrap's spring with the toasting fork",
+    }
+    :pepper => Setback {
+      arises: "the giant's pepper brought on a sneeze that would give her away",
+      cause: "pepper came sifting down from the giant's table",
+      effect: "a sneeze began to build in her, big enough to give her away",
+      solved: "she got the sneeze over with, and nobody heard",
+      remedied: "she let the sneeze off quietly inside the muff",
+    }
+    :runaway_pea => Setback {
+      arises: "a pea rolled off the giant's plate, and came bowling after her",
+      cause: "a pea as big as a pumpkin dropped off the giant's plate",
+      effect: "the pea went bowling round and round the floor, missing her by less each time",
+      solved: "she stopped the runaway pea",
+      remedied: "she speared the pea with the toasting fork",
+    }
+    :gravy_tracks => Setback {
+      arises: "she trod in the giant's gravy, and began leaving tracks",
+      cause: "she trod in a splash of the giant's gravy",
+      effect: "a line of small brown footprints followed her wherever she went",
+      solved: "she covered her tracks",
+      remedied: "she wiped the gravy off her soles and the floor with the rag",
+    }
+
+    :steam_jet => Setback {
+      arises: "a jet of steam burst out of the dragon's hill",
+      cause: "the rock beside her began to sing like a kettle",
+      effect: "the hillside cracked, and steam shot across her way",
+      solved: "she shut off the steam",
+      remedied: "she plastered clay over the steaming crack with the trowel",
+    }
+    :old_bones => Setback {
+      arises: "she brought down a heap of bones that the dragon had put out",
+      cause: "her toe nudged the bottom bone of a heap",
+      effect: "the bones of the dragon's old dinners came rattling down all around her",
+      solved: "she laid the bones to rest",
+      remedied: "she gave the bones a decent burial with the trowel",
+    }
+    :smoking_soles => Setback {
+      arises: "the scorched ground set her soles smoking",
+      cause: "she stood too long where the dragon had once breathed",
+      effect: "the soles of her boots began to smoke",
+      solved: "she cooled her boots",
+      remedied: "she quenched her soles with a splash from the flask",
+    }
+    :vulture => Setback {
+      arises: "a vulture came down to wait for whatever might be left of her",
+      cause: "wings creaked above the dragon's cave",
+      effect: "a vulture settled at her elbow, and began measuring her with its eye",
+      solved: "she disappointed the vulture",
+      remedied: "she played such a lively reel on the fiddle that the vulture gave up hope",
+    }
+
+    :live_coal => Setback {
+      arises: "a live coal rolled up against a keg of gunpowder",
+      cause: "something popped among the cinders",
+      effect: "a live coal hopped out, and snuggled up to a keg of gunpowder",
+      solved: "she kept the den from blowing up",
+      remedied: "she carried the coal back to the cinders with the tongs",
+    }
+    :sliding_coins => Setback {
+      arises: "coins began sliding off the hoard, louder and louder",
+      cause: "one ducat slipped out from the bottom of the hoard",
+      effect: "a stream of coins came chinking after the ducat, louder and louder",
+      solved: "she stopped the coins from sliding",
+      remedied: "she chocked the sliding coins with the button",
+    }
+    :greed => Setback {
+      arises: "a dragonish greed came over her",
+      cause: "the hoard winked at her",
+      effect: "greed stole over her, until one crown seemed hardly enough",
+      solved: "she shook off her greed",
+      remedied: "she cured her greed with a taste of better gold from the honey pot",
+    }
+    :music_box => Setback {
+      arises: "a music box in the hoard struck up a march",
+      cause: "a jeweled lid flew open at the edge of the hoard",
+      effect: "a music box struck up a march, and was working toward the part with the drums",
+      solved: "she silenced the music box",
+      remedied: "she jammed the works of the music box with the pin",
+    }
+
+    :creeper => Setback {
+      arises: "a creeper reached down from the tower, and kept tweaking her ears",
+      cause: "a creeper unwound itself from the tower",
+      effect: "the creeper tweaked her ear, and came back for the other one",
+      solved: "she taught the creeper some manners",
+      remedied: "she pruned the creeper with the shears",
+    }
+    :gargoyle => Setback {
+      arises: "a gargoyle started spitting gravel at her",
+      cause: "something gargled, low on the tower wall",
+      effect: "a gargoyle took aim, and spat a mouthful of gravel at her",
+      solved: "she stopped the gargoyle's mouth",
+      remedied: "she gummed the gargoyle's jaws together from the honey pot",
+    }
+    :mandrake => Setback {
+      arises: "she kicked up a mandrake, which began to howl",
+      cause: "her toe caught a tuft of leaves in the wizard's herb bed",
+      effect: "up came a mandrake, howling like a baby",
+      solved: "she put the mandrake back to bed",
+      remedied: "she dug the mandrake in again with the spoon",
+    }
+    :cows_tail => Setback {
+      arises: "a puddle of stale magic gave her a cow's tail",
+      cause: "she trod in a puddle of stale magic, left over from years ago",
+      effect: "a cow's tail sprouted behind her, and began to swish",
+      solved: "she got rid of her tail",
+      remedied: "she rubbed the tail away with the salve",
+    }
+
+    :inkblot => Setback {
+      arises: "an inkblot got loose, and began writing down all that she did",
+      cause: "an inkblot slid off the edge of the wizard's desk",
+      effect: "the inkblot followed her over the floor, writing down all that she did",
+      solved: "she put an end to the inkblot's tale-telling",
+      remedied: "she soaked up the inkblot and all its writings with the blotter",
+    }
+    :biting_book => Setback {
+      arises: "a book began snapping at her ankles",
+      cause: "a clasp came undone on the bottom shelf",
+      effect: "a fat black book flopped down, and snapped at her ankles",
+      solved: "she muzzled the book",
+      remedied: "she tied the book shut with the ribbon",
+    }
+    :brass_moon => Setback {
+      arises: "a brass moon left the wizard's model of the heavens, and began circling her",
+      cause: "she jogged the wizard's model of the heavens",
+      effect: "a brass moon flew off its track, and began circling her instead",
+      solved: "she put the moon back in the heavens",
+      remedied: "she led the moon back to its track with the lantern, which it took for the sun",
+    }
+    :skull => Setback {
+      arises: "a skull on the bookcase demanded the password",
+      cause: "a skull on the bookcase cleared what had been its throat",
+      effect: "the skull wanted the password, and began counting down from a thousand",
+      solved: "she kept the skull from raising the alarm",
+      remedied: "she polished the skull with the brush until it was too pleased to care",
+    }
   }
 }

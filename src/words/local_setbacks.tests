@@ -67,6 +67,6 @@ fn note_buttons(sentence: Sentence, levels: Int, edit paid: Set<Creature>) {
 test "each place's helper asks a price, down to the finding of a button" {
   set_time_limit(120s)
   var paid = Set<Creature>()
-  for seed in [1, 2, 17] { note_buttons(whole_tale(seed), 11, edit paid) }
+  for seed in 0..20 { note_buttons(whole_tale(seed), 10, edit paid) }
   expect Creature.all.filter(creature => creature.home is not none and not paid.has(creature)) == []
 }

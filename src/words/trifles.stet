@@ -104,6 +104,12 @@ table purpose(creature: Creature) -> Str {
   :newt        => "to cheer up the bottom of a pool"
   :marmot      => "to dream about all winter"
   :leveret     => "to run rings around"
+  :shrew       => "to have something small about the place"
+  :silverfish  => "to go with the family silver"
+  :lizard      => "to start a hoard with"
+  :salamander  => "to toast on long evenings"
+  :ladybird    => "to fly away home with"
+  :bookworm    => "to mark a place in a long book"
 }
 
 const rubbish = ["an earwig", "some fluff", "a bent straw", "half an eggshell", "a smell"]
