@@ -52,6 +52,8 @@ pub table Creature | title: Str        | tool: Str          | home: Place? {
   salamander       | "the salamander"  | "pair of tongs"    | :dragons_den
   ladybird         | "the ladybird"    | "pair of shears"   | :tower_foot
   bookworm         | "the bookworm"    | "blotter"          | :wizards_study
+  sparrow          | "the sparrow"     | "rake"             | :city_gate
+  lapdog           | "the lapdog"      | "flatiron"         | :throne_room
 }
 
 pub type Helper = person(Person) | creature(Creature)

@@ -86,54 +86,62 @@ table snag_name(snag: Snag) -> Str {
 }
 
 table mishap_name(mishap: Mishap) -> Str {
-  :split_sack      => "a split flour sack"
-  :swinging_hoist  => "a swinging hoist"
-  :mixed_grain     => "barley in the wheat"
-  :sprung_hoop     => "a bran tub with its hoop off"
-  :shifting_trees  => "trees that change places"
-  :wasps           => "angry wasps"
-  :fairy_ring      => "a broken fairy ring"
-  :fallen_owlet    => "a fallen owlet"
-  :swan            => "a quarrelsome swan"
-  :crumbling_bank  => "a crumbling riverbank"
-  :stranded_salmon => "a stranded salmon"
-  :giddiness       => "a giddy head"
-  :wisp            => "a will-o'-the-wisp"
-  :leech           => "a leech"
-  :marsh_gas       => "a stink of marsh gas"
-  :gossiping_reeds => "the gossip of the reeds"
-  :black_ice       => "black ice"
-  :echo            => "an echo"
-  :thin_air        => "the thin mountain air"
-  :loose_icicles   => "falling icicles"
-  :pixie           => "a pixie's muddling"
-  :ghost           => "a highwayman's ghost"
-  :snare           => "a poacher's snare"
-  :midges          => "a cloud of midges"
-  :spilt_milk      => "a flood of milk"
-  :wormhole_gale   => "a gale from a wormhole"
-  :bell_wire       => "a trembling doorbell"
-  :giants_sock     => "a giant's sock"
-  :mousetrap       => "a giant's mousetrap"
-  :pepper          => "a sneeze that she must keep quiet"
-  :runaway_pea     => "a runaway pea"
-  :gravy_tracks    => "a trail of gravy"
-  :steam_jet       => "a jet of steam"
-  :old_bones       => "a litter of old bones"
-  :smoking_soles   => "smoking soles"
-  :vulture         => "a hopeful vulture"
-  :live_coal       => "a coal beside the gunpowder"
-  :sliding_coins   => "sliding coins"
-  :greed           => "a dragonish greed"
-  :music_box       => "a music box"
-  :creeper         => "a rude creeper"
-  :gargoyle        => "a spitting gargoyle"
-  :mandrake        => "a howling mandrake"
-  :cows_tail       => "a cow's tail"
-  :inkblot         => "a telltale inkblot"
-  :biting_book     => "a biting book"
-  :brass_moon      => "a stray brass moon"
-  :skull           => "a skull that wants a password"
+  :split_sack       => "a split flour sack"
+  :swinging_hoist   => "a swinging hoist"
+  :mixed_grain      => "barley in the wheat"
+  :sprung_hoop      => "a bran tub with its hoop off"
+  :shifting_trees   => "trees that change places"
+  :wasps            => "angry wasps"
+  :fairy_ring       => "a broken fairy ring"
+  :fallen_owlet     => "a fallen owlet"
+  :swan             => "a quarrelsome swan"
+  :crumbling_bank   => "a crumbling riverbank"
+  :stranded_salmon  => "a stranded salmon"
+  :giddiness        => "a giddy head"
+  :wisp             => "a will-o'-the-wisp"
+  :leech            => "a leech"
+  :marsh_gas        => "a stink of marsh gas"
+  :gossiping_reeds  => "the gossip of the reeds"
+  :black_ice        => "black ice"
+  :echo             => "an echo"
+  :thin_air         => "the thin mountain air"
+  :loose_icicles    => "falling icicles"
+  :pixie            => "a pixie's muddling"
+  :ghost            => "a highwayman's ghost"
+  :snare            => "a poacher's snare"
+  :midges           => "a cloud of midges"
+  :spilt_milk       => "a flood of milk"
+  :wormhole_gale    => "a gale from a wormhole"
+  :bell_wire        => "a trembling doorbell"
+  :giants_sock      => "a giant's sock"
+  :mousetrap        => "a giant's mousetrap"
+  :pepper           => "a sneeze that she must keep quiet"
+  :runaway_pea      => "a runaway pea"
+  :gravy_tracks     => "a trail of gravy"
+  :steam_jet        => "a jet of steam"
+  :old_bones        => "a litter of old bones"
+  :smoking_soles    => "smoking soles"
+  :vulture          => "a hopeful vulture"
+  :live_coal        => "a coal beside the gunpowder"
+  :sliding_coins    => "sliding coins"
+  :greed            => "a dragonish greed"
+  :music_box        => "a music box"
+  :creeper          => "a rude creeper"
+  :gargoyle         => "a spitting gargoyle"
+  :mandrake         => "a howling mandrake"
+  :cows_tail        => "a cow's tail"
+  :inkblot          => "a telltale inkblot"
+  :biting_book      => "a biting book"
+  :brass_moon       => "a stray brass moon"
+  :skull            => "a skull that wants a password"
+  :turnips          => "a spilt load of turnips"
+  :peddler          => "a peddler"
+  :likeness         => "her likeness to a pie thief"
+  :geese            => "a flock of geese"
+  :rucked_carpet    => "a rucked carpet"
+  :swooning_duchess => "a swooning duchess"
+  :jester           => "a mocking jester"
+  :rosette          => "the want of a rosette"
 }
 
 fn hitch_fact(hitch: Hitch, helper: Helper) -> Text {

@@ -60,54 +60,62 @@ table snag_word(snag: Snag) -> Str {
 }
 
 table mishap_word(mishap: Mishap) -> Str {
-  :split_sack      => "flour sack"
-  :swinging_hoist  => "hoist"
-  :mixed_grain     => "barley"
-  :sprung_hoop     => "bran tub"
-  :shifting_trees  => "trees"
-  :wasps           => "wasps"
-  :fairy_ring      => "fairy ring"
-  :fallen_owlet    => "owlet"
-  :swan            => "swan"
-  :crumbling_bank  => "riverbank"
-  :stranded_salmon => "salmon"
-  :giddiness       => "giddy"
-  :wisp            => "will-o'-the-wisp"
-  :leech           => "leech"
-  :marsh_gas       => "marsh gas"
-  :gossiping_reeds => "gossip"
-  :black_ice       => "black ice"
-  :echo            => "echo"
-  :thin_air        => "mountain air"
-  :loose_icicles   => "icicles"
-  :pixie           => "pixie"
-  :ghost           => "ghost"
-  :snare           => "snare"
-  :midges          => "midges"
-  :spilt_milk      => "milk"
-  :wormhole_gale   => "gale"
-  :bell_wire       => "doorbell"
-  :giants_sock     => "sock"
-  :mousetrap       => "mousetrap"
-  :pepper          => "sneeze"
-  :runaway_pea     => "pea"
-  :gravy_tracks    => "gravy"
-  :steam_jet       => "steam"
-  :old_bones       => "bones"
-  :smoking_soles   => "soles"
-  :vulture         => "vulture"
-  :live_coal       => "coal"
-  :sliding_coins   => "coins"
-  :greed           => "greed"
-  :music_box       => "music box"
-  :creeper         => "creeper"
-  :gargoyle        => "gargoyle"
-  :mandrake        => "mandrake"
-  :cows_tail       => "tail"
-  :inkblot         => "inkblot"
-  :biting_book     => "book"
-  :brass_moon      => "moon"
-  :skull           => "skull"
+  :split_sack       => "flour sack"
+  :swinging_hoist   => "hoist"
+  :mixed_grain      => "barley"
+  :sprung_hoop      => "bran tub"
+  :shifting_trees   => "trees"
+  :wasps            => "wasps"
+  :fairy_ring       => "fairy ring"
+  :fallen_owlet     => "owlet"
+  :swan             => "swan"
+  :crumbling_bank   => "riverbank"
+  :stranded_salmon  => "salmon"
+  :giddiness        => "giddy"
+  :wisp             => "will-o'-the-wisp"
+  :leech            => "leech"
+  :marsh_gas        => "marsh gas"
+  :gossiping_reeds  => "gossip"
+  :black_ice        => "black ice"
+  :echo             => "echo"
+  :thin_air         => "mountain air"
+  :loose_icicles    => "icicles"
+  :pixie            => "pixie"
+  :ghost            => "ghost"
+  :snare            => "snare"
+  :midges           => "midges"
+  :spilt_milk       => "milk"
+  :wormhole_gale    => "gale"
+  :bell_wire        => "doorbell"
+  :giants_sock      => "sock"
+  :mousetrap        => "mousetrap"
+  :pepper           => "sneeze"
+  :runaway_pea      => "pea"
+  :gravy_tracks     => "gravy"
+  :steam_jet        => "steam"
+  :old_bones        => "bones"
+  :smoking_soles    => "soles"
+  :vulture          => "vulture"
+  :live_coal        => "coal"
+  :sliding_coins    => "coins"
+  :greed            => "greed"
+  :music_box        => "music box"
+  :creeper          => "creeper"
+  :gargoyle         => "gargoyle"
+  :mandrake         => "mandrake"
+  :cows_tail        => "tail"
+  :inkblot          => "inkblot"
+  :biting_book      => "book"
+  :brass_moon       => "moon"
+  :skull            => "skull"
+  :turnips          => "turnips"
+  :peddler          => "peddler"
+  :likeness         => "pie thief"
+  :geese            => "geese"
+  :rucked_carpet    => "carpet"
+  :swooning_duchess => "duchess"
+  :jester           => "jester"
+  :rosette          => "rosette"
 }
 
 fn hitch_signs(hitch: Hitch, helper: Helper) -> List<Text> {

@@ -357,5 +357,63 @@ fn words(mishap: Mishap) -> Setback {
       solved: "she kept the skull from raising the alarm",
       remedied: "she polished the skull with the brush until it was too pleased to care",
     }
+
+    :turnips => Setback {
+      arises: "a market cart shed its load of turnips in front of her",
+      cause: "the tailboard dropped on a cart that stood under the city wall",
+      effect: "turnips came tumbling out, all over the road",
+      solved: "she cleared the road of turnips",
+      remedied: "she gathered up the turnips with the rake",
+    }
+    :peddler => Setback {
+      arises: "a peddler set his heart on selling her a saucepan",
+      cause: "a peddler came sidling along the city wall",
+      effect: "the peddler got in front of her whichever way she turned, praising his saucepans",
+      solved: "she shook off the peddler",
+      remedied: "she scared the peddler away by trying to sell him the comb",
+    }
+    :likeness => Setback {
+      arises: "she found her very likeness on a notice about a pie thief",
+      cause: "a notice flapped on the city wall",
+      effect: "the notice offered a reward for a pie thief, who had her very face",
+      solved: "she made sure that nobody would take her for the pie thief",
+      remedied: "she dipped the feather in mud, and gave the face on the notice a beard",
+    }
+    :geese => Setback {
+      arises: "a flock of market geese mistook her for their goose girl",
+      cause: "a flock of geese came waddling up the road to market",
+      effect: "the geese took her for their goose girl, and crowded after her wherever she went",
+      solved: "she got the geese to leave her alone",
+      remedied: "she herded the geese into a market pen with the rake",
+    }
+
+    :rucked_carpet => Setback {
+      arises: "the royal carpet rucked up in front of her",
+      cause: "her heel dragged at the royal carpet",
+      effect: "a ruck ran down the carpet, and rose as high as a stile",
+      solved: "she got the royal carpet to lie flat",
+      remedied: "she pressed the ruck out of the carpet with the flatiron",
+    }
+    :swooning_duchess => Setback {
+      arises: "a duchess fainted at the sight of so much mud on one pair of boots",
+      cause: "a duchess put up an eyeglass, and discovered mud on the floor",
+      effect: "the duchess swooned, and took up a great deal of room",
+      solved: "she brought the duchess round",
+      remedied: "she revived the duchess with a whiff of the mint",
+    }
+    :jester => Setback {
+      arises: "the court jester took to copying all that she did",
+      cause: "little bells jingled just behind her",
+      effect: "the jester was aping her every move, and the pages had begun to titter",
+      solved: "she turned the laugh on the jester",
+      remedied: "she tickled the jester with the feather until he gave in",
+    }
+    :rosette => Setback {
+      arises: "the court usher ruled that she needed a fresh rosette",
+      cause: "the court usher rapped three times with his staff",
+      effect: "the usher ruled that nobody, high or low, might proceed without a fresh rosette",
+      solved: "she satisfied the usher",
+      remedied: "she knotted the ribbon into a rosette on her sleeve",
+    }
   }
 }

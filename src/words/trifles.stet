@@ -110,6 +110,8 @@ table purpose(creature: Creature) -> Str {
   :salamander  => "to toast on long evenings"
   :ladybird    => "to fly away home with"
   :bookworm    => "to mark a place in a long book"
+  :sparrow     => "to show off to a country cousin"
+  :lapdog      => "to wear on state occasions"
 }
 
 const rubbish = ["an earwig", "some fluff", "a bent straw", "half an eggshell", "a smell"]
