@@ -4,6 +4,7 @@ import random
 import ./address { Address, Part }
 import ./dice { Dice }
 import ./events { Event }
+import ./luck
 import ./places { Keeper, Land, Route }
 import ./unfold { unfold }
 import ./world { World }
@@ -20,6 +21,9 @@ pub type Sentence {
 
   // The passage just around this sentence is about the very same event.
   pub readonly is_retold: Bool,
+
+  // Where the seed cut the setbacks that are dealt out to the first five levels.
+  pub readonly cut: u8,
 }
   claim @event.can_happen(@before)
 
@@ -36,8 +40,17 @@ pub fn whole_tale(seed: Int) -> Sentence {
   rng.shuffle(edit lands)
   route = Route { first: lands[0], second: lands[1], homeward: lands[2] }
   dice = Dice.new(rng.next())
+  cut = u8(rng.below(256))
   before = World.beginning(keeper)
-  Sentence { address: [], event: :get_crown(route), before, dice, wording: dice, is_retold: false }
+  Sentence {
+    address: [],
+    event: :get_crown(route),
+    before,
+    dice,
+    wording: dice,
+    is_retold: false,
+    cut,
+  }
 }
 
 pub fn Sentence.parts(self) -> (Sentence, Sentence, Sentence) {
@@ -53,7 +66,7 @@ pub fn Sentence.parts(self) -> (Sentence, Sentence, Sentence) {
   claim result.1.address == @address + [:second]
   claim result.2.address == @address + [:third]
 
-  events = unfold(@event, @before, @dice, @is_retold)
+  events = unfold(@event, @before, @dice, @is_retold, luck.deal(@address, @cut))
   first = @child(:first, events.0, @before)
   second = @child(:second, events.1, first.after())
   third = @child(:third, events.2, second.after())
@@ -66,7 +79,7 @@ fn Sentence.child(self, part: Part, event: Event, before: World) -> Sentence {
   is_retold = event == @event
   dice = if is_retold { @dice.again() } else { @dice.for_part(part) }
   wording = if is_retold or event is :beat(_, _) { @wording } else { dice }
-  Sentence { address: copy @address + [part], event, before, dice, wording, is_retold }
+  Sentence { address: copy @address + [part], event, before, dice, wording, is_retold, cut: @cut }
 }
 
 pub fn Sentence.part(self, part: Part) -> Sentence {

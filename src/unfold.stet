@@ -30,8 +30,15 @@ spec fn cures_at_once(parts: Parts) -> Bool {
     and parts.2 is not :step(:meet(_))
 }
 
-// `is_retold` says that the event has just been held up once already.
-pub fn unfold(event: Event, world: World, dice: Dice, is_retold: Bool = false) -> Parts {
+// `is_retold` says that the event has just been held up once already. A beat that hasn't been
+// `dealt` a lot rolls for one.
+pub fn unfold(
+  event: Event,
+  world: World,
+  dice: Dice,
+  is_retold: Bool = false,
+  dealt: Lot? = none,
+) -> Parts {
   claim if event.can_happen(world) { fits(result, event, world) }
   claim cures_at_once(result)
 
@@ -80,7 +87,7 @@ pub fn unfold(event: Event, world: World, dice: Dice, is_retold: Bool = false) -
     }
     :beat(step, beat) => {
       doing = manner(step, beat, dice)
-      if choose_setback(luck.roll(dice), step, doing, world) is some(setback) {
+      if choose_setback(dealt else luck.roll(dice), step, doing, world) is some(setback) {
         set_back(event, setback)
       } else {
         slow_down(event, doing, world, dice)

@@ -141,10 +141,10 @@ test "she doesn't flex fingers that are as stiff as clothes pegs" {
 }
 
 test "she finds no dock leaf in a teapot that had nothing in it" {
-  first_look = passage("2.2.3.1.2.2.1.1")
+  first_look = passage("2.2.3.1.3.2.1.1")
   expect first_look.contains("in a cold teapot")
     and not first_look.contains("there was nothing there")
-  expect passage("2.2.3.1.2.3.2.1") == "She found a dock leaf in a cold teapot."
+  expect passage("2.2.3.1.3.3.2.1") == "She found a dock leaf in a cold teapot."
 }
 
 test "her apron doesn't come off or get smoothed flat with the crown bundled in it" {
@@ -165,8 +165,8 @@ test "she doesn't go for a comb once she has begun to hold still" {
 }
 
 test "she isn't only a miller's daughter once she is queen" {
-  expect passage("3.3.3.3.2.2", seed: 12).contains("was queen")
-  losing_heart = passage("3.3.3.3.2.3.2.3.1.1", seed: 12)
+  expect passage("3.3.3.3.3.3.2.2").contains("was queen")
+  losing_heart = passage("3.3.3.3.3.3.2.3.2.3.1.1")
   expect losing_heart.contains("how small she was")
   expect not losing_heart.contains("only a miller's daughter")
 }
