@@ -18,7 +18,7 @@ fn words(mishap: Mishap) -> Setback {
       remedied: "she sewed up the sack with the bodkin",
     }
     :swinging_hoist => Setback {
-      arises: "the hook of the sack hoist began swinging at her",
+      arises: "the hook of the sack hoist swung loose",
       cause: "a draft caught the rope that hung from the mill loft",
       effect: "the hoist's iron hook swung to and fro, just at the height of her ears",
       solved: "she made the hoist safe",
@@ -301,15 +301,15 @@ fn words(mishap: Mishap) -> Setback {
     }
 
     :creeper => Setback {
-      arises: "a creeper reached down from the tower, and kept tweaking her ears",
-      cause: "a creeper unwound itself from the tower",
+      arises: "a creeper reached down from the wizard's trellis, and kept tweaking her ears",
+      cause: "a creeper unwound itself from the wizard's trellis",
       effect: "the creeper tweaked her ear, and came back for the other one",
       solved: "she taught the creeper some manners",
       remedied: "she pruned the creeper with the shears",
     }
     :gargoyle => Setback {
       arises: "a gargoyle started spitting gravel at her",
-      cause: "something gargled, low on the tower wall",
+      cause: "something gargled on top of the wizard's gatepost",
       effect: "a gargoyle took aim, and spat a mouthful of gravel at her",
       solved: "she stopped the gargoyle's mouth",
       remedied: "she gummed the gargoyle's jaws together from the honey pot",
