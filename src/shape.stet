@@ -47,6 +47,10 @@ pub spec fn Shape.hides(self, address: [Part]) -> Bool {
 
 // How many of the passages around this one are open.
 pub fn Shape.open_depth(self, address: [Part]) -> Int {
+  claim 0 <= result <= address.size
+  claim (result < address.size) == @hides(address)
+  claim if @hides(address) { @shows(address[..result]) }
+
   if self is :folded or address.is_empty() { return 0 }
   1 + @part(address[0]).open_depth(address[1..])
 }
