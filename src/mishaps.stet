@@ -64,5 +64,11 @@ pub table Mishap   | place: Place   | remedy: Remedy                    | needs:
 }
 
 pub fn at(place: Place) -> List<Trouble> {
+  // The table has four in a row for each place where she stops.
+  claim result.size is 0 | 4
+  claim every position, trouble in result {
+    trouble is :mishap(listed) and listed.place == place and Int(listed) % 4 == position
+  }
+
   Mishap.all.filter(mishap => mishap.place == place).map(mishap => Trouble.mishap(mishap))
 }

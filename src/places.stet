@@ -62,3 +62,7 @@ pub table Land | place: Place | trial: Trial {
 
 // She crosses two lands on the way to the lair, and a third on the way to the city.
 pub data Route { first: Land, second: Land, homeward: Land }
+
+pub spec fn Route.has_three_lands(self) -> Bool {
+  @first != @second and @first != @homeward and @second != @homeward
+}

@@ -34,6 +34,7 @@ pub fn whole_tale(seed: Int) -> Sentence {
   claim result.address.is_empty()
   claim result.before == World.beginning(result.before.keeper)
   claim result.after() == World.ending(result.before.keeper)
+  claim result.event is :get_crown(road) and road.has_three_lands()
 
   var rng = random.new(seed), lands = copy Land.all
   keeper = Keeper.all[rng.below(Keeper.all.size)]

@@ -29,6 +29,12 @@ pub table Snag    | hinders: Manner | remedy: Remedy                    | needs:
 }
 
 pub fn hindering(manner: Manner) -> List<Trouble> {
+  // The table has five in a row for each manner.
+  claim result.size == 5
+  claim every position, trouble in result {
+    trouble is :snag(listed) and listed.hinders == manner and Int(listed) % 5 == position
+  }
+
   Snag.all.filter(snag => snag.hinders == manner).map(snag => Trouble.snag(snag))
 }
 
@@ -49,5 +55,7 @@ pub table Hitch   | delays: Handover | remedy: Remedy                  | needs: 
 }
 
 pub fn delaying(handover: Handover, helper: Helper) -> List<Trouble> {
+  claim every trouble in result { trouble is :hitch(_, owner) and owner == helper }
+
   Hitch.all.filter(hitch => hitch.delays == handover).map(hitch => Trouble.hitch(hitch, helper))
 }
