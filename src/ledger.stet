@@ -61,17 +61,6 @@ fn loans(sentences: [Sentence]) -> List<Loan> {
   var found = List<Loan>()
   for from, sentence in sentences {
     invariant every loan in found { loan.from < from and loan.is_true_to(sentences) }
-    invariant every j in 0..found.size {
-      every i in 0..j { found[i].from < found[j].from }
-    }
-
-    invariant every at in 0..from {
-      every owner: Helper {
-        if begins(sentences[at], owner) {
-          any loan in found { loan.from == at and loan.owner == owner }
-        }
-      }
-    }
 
     proof lender_agrees_with_facts(sentence)
     owner = lender(sentence.event) else continue

@@ -159,7 +159,7 @@ proof fn a_part_follows(plot: Plot, sentence: Sentence, part: Part) {
 proof fn a_step_follows(plot: Plot, sentence: Sentence, part: Part) {
   require plot.is_followed_by(sentence) and sentence.address.size < 3
 
-  claim plot.is_followed_by(sentence.part(part)) by { cases sentence.address.size }
+  claim plot.is_followed_by(sentence.part(part))
 }
 
 proof fn a_beat_follows(

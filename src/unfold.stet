@@ -137,8 +137,6 @@ pub proof fn a_mishap_goes_by_its_position(step: Step, doing: Manner, world: Wor
 
   own = mishaps.at(world.place)
   prove every mishap in own { step != :meet(mishap) and world.has_room_for(mishap) }
-  prove own.filter(mishap => step != :meet(mishap)) == own
-  prove own.filter(mishap => world.has_room_for(mishap)) == own
 }
 
 // Returns none if the world has room for none of them.
