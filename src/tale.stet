@@ -1,7 +1,7 @@
 // A tale at its current, uneven depth.
 import ./address { Part }
 import ./sentence { Sentence, whole_tale }
-import ./shape { Shape, inside }
+import ./shape { Shape, inside, none_is_left_out }
 import ./world { World }
 
 // Only the shape changes. The sentences are worked out afresh whenever they're read.
@@ -87,10 +87,68 @@ fn read_passage(sentence: Sentence, shape: Shape) -> List<Sentence> {
   claim leads(result, sentence.before, sentence.after())
   claim result.size == shape.showing().size
   claim every at, read in result { read.address == sentence.address + shape.showing()[at] }
+  claim every at, read in result { read == sentence.at(shape.showing()[at]) }
 
-  :unfolded(first, second, third) = shape else return [sentence]
+  var sentences = List<Sentence>()
+  read_into(edit sentences, sentence, shape)
+  sentences
+}
+
+spec fn is_reading_of(sentences: [Sentence], top: Sentence, shape: Shape) -> Bool {
+  leads(sentences, top.before, top.after())
+    and sentences.size == shape.showing().size
+    and (every at, read in sentences { read.address == top.address + shape.showing()[at] })
+    and (every at, read in sentences { read == top.at(shape.showing()[at]) })
+}
+
+// Joining a list for each passage would move every sentence once for each level above it.
+fn read_into(edit sentences: List<Sentence>, sentence: Sentence, shape: Shape) {
+  claim sentences.size >= old sentences.size and sentences[..old sentences.size] == old sentences
+  claim is_reading_of(sentences[old sentences.size..], sentence, shape)
+
+  :unfolded(first, second, third) = shape else return sentences.push(sentence)
   parts = sentence.parts()
-  read_passage(parts.0, first) + read_passage(parts.1, second) + read_passage(parts.2, third)
+  spec start = sentences.size
+  read_into(edit sentences, parts.0, first)
+  spec one = sentences[start..]
+  read_into(edit sentences, parts.1, second)
+  spec two = sentences[start + one.size..]
+  read_into(edit sentences, parts.2, third)
+  spec three = sentences[start + one.size + two.size..]
+  prove sentences[start..] == one + two + three
+  prove leads(one + two + three, sentence.before, sentence.after())
+  prove every at, read in one + two + three {
+    read.address == sentence.address + shape.showing()[at]
+  }
+
+  prove every at, read in one + two + three { read == sentence.at(shape.showing()[at]) } by {
+    parts_keep_their_sentences(sentence, shape, one, two, three, at)
+  }
+}
+
+proof fn parts_keep_their_sentences(
+  top: Sentence,
+  shape: Shape,
+  one: [Sentence],
+  two: [Sentence],
+  three: [Sentence],
+  at: Int,
+) {
+  require shape is not :folded and 0 <= at < one.size + two.size + three.size
+  require is_reading_of(one, top.part(:first), shape.part(:first))
+  require is_reading_of(two, top.part(:second), shape.part(:second))
+  require is_reading_of(three, top.part(:third), shape.part(:third))
+
+  claim (one + two + three)[at] == top.at(shape.showing()[at])
+
+  rest = shape.showing()[at][1..]
+  if at < one.size {
+    prove rest == shape.part(:first).showing()[at]
+  } else if at < one.size + two.size {
+    prove rest == shape.part(:second).showing()[at - one.size]
+  } else {
+    prove rest == shape.part(:third).showing()[at - one.size - two.size]
+  }
 }
 
 // With the lemmas on Shape, this is why folding brings back the very same sentence.
@@ -99,27 +157,13 @@ pub proof fn what_shows_is_read(sentence: Sentence, shape: Shape, address: [Part
 
   claim any shown in read_passage(sentence, shape) { shown == sentence.at(address) }
 
-  if address.size > 0 {
-    what_shows_is_read(sentence.part(address[0]), shape.part(address[0]), address[1..])
-  }
+  none_is_left_out(shape, address)
 }
 
 proof fn what_is_read_shows(sentence: Sentence, shape: Shape, at: Int, address: [Part]) {
   require shape.showing().get(at) == address
 
   claim read_passage(sentence, shape)[at] == sentence.at(address)
-
-  if shape is :unfolded(first, second, third) {
-    one = first.showing().size
-    two = one + second.showing().size
-    if at < one {
-      what_is_read_shows(sentence.part(:first), first, at, address[1..])
-    } else if at < two {
-      what_is_read_shows(sentence.part(:second), second, at - one, address[1..])
-    } else {
-      what_is_read_shows(sentence.part(:third), third, at - two, address[1..])
-    }
-  }
 }
 
 proof fn a_passage_keeps_its_sentences(
