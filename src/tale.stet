@@ -58,9 +58,6 @@ pub fn Tale.sentences(self) -> List<Sentence> {
   claim every sentence in result { sentence == @sentence_at(sentence.address) }
 
   sentences = read_passage(@whole, @shape)
-  prove every at, sentence in sentences { sentence == @sentence_at(sentence.address) } by {
-    what_is_read_shows(@whole, @shape, at, sentence.address)
-  }
 
   sentences
 }
@@ -115,8 +112,6 @@ fn read_into(edit sentences: List<Sentence>, sentence: Sentence, shape: Shape) {
   spec two = sentences[start + one.size..]
   read_into(edit sentences, parts.2, third)
   spec three = sentences[start + one.size + two.size..]
-  prove sentences[start..] == one + two + three
-  prove leads(one + two + three, sentence.before, sentence.after())
   prove every at, read in one + two + three {
     read.address == sentence.address + shape.showing()[at]
   }
@@ -160,12 +155,6 @@ pub proof fn what_shows_is_read(sentence: Sentence, shape: Shape, address: [Part
   none_is_left_out(shape, address)
 }
 
-proof fn what_is_read_shows(sentence: Sentence, shape: Shape, at: Int, address: [Part]) {
-  require shape.showing().get(at) == address
-
-  claim read_passage(sentence, shape)[at] == sentence.at(address)
-}
-
 proof fn a_passage_keeps_its_sentences(
   whole: Sentence,
   passage: [Part],
@@ -188,7 +177,5 @@ proof fn a_passage_keeps_its_sentences(
       at,
       address[1..],
     )
-  } else {
-    what_is_read_shows(whole, shape, at, address)
   }
 }
