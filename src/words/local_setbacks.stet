@@ -396,7 +396,7 @@ fn words(mishap: Mishap) -> Setback {
     }
     :swooning_duchess => Setback {
       arises: "a duchess fainted at the sight of so much mud on one pair of boots",
-      cause: "a duchess put up an eyeglass, and discovered mud on the floor",
+      cause: "her muddy boots came under the eyeglass of a duchess",
       effect: "the duchess swooned, and took up a great deal of room",
       solved: "she brought the duchess round",
       remedied: "she revived the duchess with a whiff of the mint",
