@@ -57,9 +57,7 @@ pub fn Tale.sentences(self) -> List<Sentence> {
   claim result.map(sentence => sentence.address) == @shape.showing()
   claim every sentence in result { sentence == @sentence_at(sentence.address) }
 
-  sentences = read_passage(@whole, @shape)
-
-  sentences
+  read_passage(@whole, @shape)
 }
 
 // The sentences that stand in the place of one passage.
