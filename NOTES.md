@@ -28,8 +28,8 @@
 ## Other rules that a reader would notice
 - The tale has no bottom. One of the smallest actions opens into itself, told again with a word such
   as "then", and either a setback and its cure before it or a gesture on each side of it.
-- Each of the fourteen places where she stops has at least three setbacks of its own, and a small
-  helper whose tool cures at least one. An entrance keeps them when she passes it on her way out.
+- Each of the fourteen places where she stops has four setbacks of its own, and a small helper
+  whose tool cures at least one. An entrance keeps them when she passes it on her way out.
 - After five `more`s, at least two of its own setbacks have struck in each place where she stops,
   and at least 220 of the 243 sentences differ, leaving aside openers such as "Just then".
 - Deeper down, setbacks may recur, and about one in three is the place's own. At seven levels, at

@@ -3,6 +3,8 @@
 The whole story is one sentence: *The miller's daughter got the crown.* Ask how, and it opens into
 three. So does each of those, with helpers, tools and setbacks of its own, down to the finding of a
 button and beyond. Dig wherever you like, and print the tale at whatever uneven depth you've reached.
+Each place where she stops has its own setbacks and its own small helper, from a split flour sack
+and a weevil at the mill to a rucked carpet and a lapdog at court.
 
     stet build
     tmp/main              # or another tale: tmp/main --seed 2
@@ -40,6 +42,22 @@ Commands can come from a pipe too. This ends with the tale in 81 sentences:
 
     printf 'more\nmore\nmore\nmore\nprint\n' | tmp/main
 
+## How large a tale can get
+No tale is refused for its size, so the program stops if memory or the stack runs out. These figures
+are rough:
+
+| Tale | Command | Time | Memory |
+|-|-|-|-|
+| Twelve full levels, or 531,441 sentences | `more` twelve times | 1 s | 310 MB |
+| Fifteen full levels, or 14 million sentences | `more` fifteen times, and `loans` | 40 s | 8 GB |
+| One sentence open 30,000 levels down | `print` or `loans` | up to 4 s | 3 GB |
+| One sentence open 100,000 levels down | opening and folding it | 1 s | 30 MB |
+| One sentence open 400,000 levels down | opening it | 6 s | 100 MB |
+
+Each `more` triples the memory. What `list`, `print` and `loans` need grows with the square of the
+deepest open level, even for `loans` on one small passage, so at 100,000 levels it would be over
+30 GB. Opening a sentence a million levels down overflows the stack.
+
 ## What's proved, and what's tested
 Behind each sentence is an event, which needs and changes a few facts: where she is, who has the
 crown, what she has yet to put right, and what she has borrowed or found. These are proved of the
@@ -57,6 +75,10 @@ events, for every seed and at any depth:
 - Once a trouble has taken her speech, her sight or the use of her fingers, she makes no gesture and
   cures no other setback that calls for it, until that trouble is put right. Which troubles take
   each power, and which gestures and setbacks call for it, is listed by hand.
+- A place's own setback strikes and is cured only there. Its own helper asks a price, lends a tool
+  and takes it back only there.
+- In the first five levels, no setback strikes twice. The same hitch with two different tools or
+  owners counts as two.
 - Whatever state she's in, there are gestures left for a sentence to open with.
 
 These are proved of opening and folding:
@@ -75,9 +97,19 @@ These are proved of opening and folding:
 - Folding a passage brings back its own sentence, and every sentence outside it stays. Opening a
   sentence that shows and then folding it gives the tale that you had.
 
+These are proved of the loans that are found for the whole tale, however it's opened:
+- They agree with what's tracked for `facts`. Each runs from a sentence that leaves her holding a
+  tool that she didn't have, to the first one that leaves her without it.
+- Every such loan is there once, in the order in which they begin, and it ends before that tool is
+  lent again.
+
 The proofs start from a command that has been understood, and stop at the list of sentences. They
 don't cover running out of memory or stack. The rest is only tested:
 - That sentences open into helpers, tools and setbacks. The proofs would allow nothing but gestures.
+- That five levels have two or more of each stop's own setbacks and 220 or more different sentences,
+  in all 180 plots and in random tales, and that seven have 1,000 with seeds 1, 2 and 17.
+- Which loans belong to a passage, and what `loans` prints. The model below reads them from the
+  words of `facts`.
 - That no tool changes hands while its price is unpaid or a hitch is holding it up, even in the
   middle of another errand.
 - How a line is understood, which passage was opened last, what each command prints, and the page
@@ -104,6 +136,10 @@ which have every thief and land, and goes four to seven levels into their journe
 cures of her speech and gifts to creatures, and eight into her crowning. It covers four levels of
 all 180 choices of a thief and a road. In other tales it digs at random, up to 52 levels down.
 
+A place's own setbacks are written to suit any moment there. It's tested that their words name
+nothing that the plot changes in that place, such as the millstone or the wizard, by a list that's
+kept by hand, and that they call for no power that she may have lost.
+
 The reader only knows the phrases that are listed in src/words/reader.tests. A new way to say that
 she climbs, speaks or looks gets past it until that's added. It weighs every mention of a deed, and
 takes one as hers if a "she" comes earlier in the sentence, unless it comes straight after a
@@ -113,9 +149,13 @@ Other details, such as how much she has in her hands, aren't checked at all.
 ## Where things are
 - src/events.stet and src/world.stet say what each event needs and changes, and src/unfold.stet how
   it opens. src/powers.stet says what a trouble keeps her from doing.
+- src/snags.stet has the setbacks that strike anywhere, and src/mishaps.stet each place's own.
+  src/luck.stet decides which kind strikes.
+- src/ledger.stet finds the loans that show.
 - src/tale.stet and src/shape.stet keep what's open, and src/shape_rules.stet states the rules on
   opening and folding.
 - src/borrowing.stet states the rule on loans, src/recovery.stet the rule on lost powers, and
-  src/threads.stet the rules on troubles, trifles and the crown.
+  src/threads.stet the rules on troubles, trifles and the crown. src/homes.stet has the rule on
+  what stays in one place, and src/repeats.stet the rule on the first five levels.
 - src/words/ has the story's English. src/session.stet answers the reader, and
   src/session_model.tests has the model that it's tested against.
