@@ -1,12 +1,11 @@
 # Notes
 
 ## Open questions about the spec
-- **Are two owners who fall asleep two setbacks?** The ticket says that burrs on two different tools
-  are. Here that goes for anything that holds up a handover, so in five levels both the hermit and
-  the town crier may be too gloomy to notice her (1.3.2.3.1 and 3.2.2.3.1).
-- **Should some setbacks belong to just one moment in the plot?** Here none does. A place's own
-  setbacks leave alone whatever the plot changes, so each suits any moment there. One in which a
-  millstone turned would need the tale to track which trials are behind her.
+- **Should `print short` leave out a repeat even if the tale then contradicts itself?** The ticket
+  makes no exception, but that would break rules 2, 3 and 6. After seven `more`s with seed 1, "At
+  that moment her fingers went numb." (3.1.2.2.2.3.1) is new and its cure is a repeat, so she would
+  go on to do fine work with numb fingers. Tools would be lent again without having come back. Here
+  those rules win, and a repeat stays just where a sentence that's told depends on it.
 
 ## Rules that must always hold
 1. Any sentence opens into exactly three, whatever state she's in. They start where it started and
@@ -24,12 +23,17 @@
 8. In the first five levels, no setback strikes twice, whatever the seed.
 9. `loans` agrees with `facts`: each loan that shows is listed once, and is back before that tool is
    lent again.
+10. `print short` gives only sentences that `print` gives, in the same words and order, and never
+    leaves out a first telling. Rules 2, 3 and 6 hold for what it gives, read by itself.
+11. `print short` opens and folds nothing, and doesn't change which passage was opened last.
 
 ## Other rules that a reader would notice
 - The tale has no bottom. One of the smallest actions opens into itself, told again with a word such
   as "then", and either a setback and its cure before it or a gesture on each side of it.
 - Each of the fourteen places where she stops has four setbacks of its own, and a small helper
   whose tool cures at least one. An entrance keeps them when she passes it on her way out.
+- The same hitch with two different tools or owners counts as two setbacks.
+- No setback belongs to just one moment in the plot. A place's own suit any moment there.
 - After five `more`s, at least two of its own setbacks have struck in each place where she stops,
   and at least 220 of the 243 sentences differ, leaving aside openers such as "Just then".
 - Deeper down, setbacks may recur, and about one in three is the place's own. At seven levels, at
@@ -62,6 +66,14 @@
 - `loans N` lists each loan that begins, ends or is still running in N, in the order in which they
   begin, with both ends. With no number it means the whole tale. If N is hidden, it names the
   sentence that shows in its place. It opens nothing, and leaves the last opened passage as it was.
+- For `print short`, a repeat has exactly the words of an earlier sentence that shows, opener and
+  all. Each `print short` starts afresh.
+- A repeat is left out unless what's told depends on it. If any of a trouble is told, from where it
+  strikes to its cure, so are those two sentences. If she is told to get, use or give up a tool or a
+  trifle, or a hitch holds up its return, so are the sentences where she gets it and gives it up. A
+  repeated gesture always goes, and so does an errand that's all repeats.
+- `print short` breaks paragraphs where `print` does, and wraps what's left of each. One with nothing
+  left goes, along with its blank line. Nothing marks a gap.
 - People, and each place's own small helper, stay where they live. Other small creatures turn up
   anywhere. A creature lends the same tool many times.
 - Trifles such as buttons belong to nobody, and each one that she finds is a new one.
