@@ -36,6 +36,7 @@ Type `0`, and then the number of any sentence:
 | `loans`, `loans 2.1` | see who lent her what and where it's back, in the whole tale or in one passage |
 | `list` | see the tale as it stands, with each sentence's number |
 | `print` | see the tale as it stands, as prose |
+| `print short` | see the same prose without the repeats |
 | `help`, `quit` | see the commands, or leave |
 
 Commands can come from a pipe too. This ends with the tale in 81 sentences:

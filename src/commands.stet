@@ -9,6 +9,7 @@ pub type Command =
   | loans(Address)
   | list
   | print
+  | print_short
   | help
   | quit
   | nothing
@@ -24,6 +25,7 @@ pub const help = """
   loans      show who lent her what ("loans 2.1" for just that passage)
   list       show the tale as it stands, with each sentence's number
   print      print the tale as it stands, as prose
+             ("print short" leaves out the repeats)
   help       show this list
   quit       leave
   Sentence 0 is the whole tale. With no number, fold and facts mean the passage
@@ -47,6 +49,7 @@ pub fn parse(line: Str, last: [Part]) -> Command {
     ["loans"] => :loans([])
     ["list"] => :list
     ["print"] => :print
+    ["print", "short"] => :print_short
     ["help" | "?"] => :help
     ["quit" | "q"] => :quit
     [word] if word[0] is '0'..='9' | '.' => :open(parse_address(word, last))
@@ -65,8 +68,11 @@ fn parse_address(word: Str, last: [Part]) -> Address {
 expect parse(each("2.1", "21", " OPEN  2.1 ", "how 21", ".1"), [:second])
   == :open([:second, :first])
 
+expect help.contains("print short")
 expect parse("fold", [:second]) == :fold([:second])
 expect parse("fold 0", [:second]) == :fold([])
 expect parse("loans", [:second]) == :loans([])
+expect parse(each("print short", " PRINT \t Short "), []) == :print_short
+expect parse(each("print long", "print short 2", "short"), []) fails :unknown_command
 expect parse(each("4", "open", "fold x", ".", "..1", "1.é"), []) fails :bad_address
 expect parse(each("dance", "1 2", "print 1", "é"), []) fails :unknown_command

@@ -60,6 +60,7 @@ table Typed | line: Str {
   loans     | "loans"
   list      | "list"
   print     | "print"
+  short     | "print short"
   blank     | ""
   mistake   | "4"
   quit      | "q"
@@ -308,6 +309,268 @@ test "a loan that's still running is listed, and a tool that's lent twice is lis
       1.1.2.3.2.1  The hedgehog's comb, back in 1.1.2.3.2.3.
       1.3.2.1.2.1  The hedgehog's comb, back in 1.3.2.1.2.3.
       1.3.2.1.3  The hermit's shovel, back in 1.3.2.3.
+
+
+      """
+  })
+}
+
+test "print short takes any case and spacing, and no other word" with scenarios {
+  with_tool(() => {
+    expect replies("print short\n0\n  PRINT   Short \nprint long\nprint short 2\n") == """
+      The miller's daughter got the crown.
+
+      0  The miller's daughter got the crown.
+        1  The wizard had stolen the crown, so the miller's daughter tracked him to
+           his lair.
+        2  She proved sharper than the wizard, and left his tower with the crown.
+        3  She carried the crown to the city by way of the Grey River, and was made
+           queen.
+
+      The wizard had stolen the crown, so the miller's daughter tracked him to his
+      lair. She proved sharper than the wizard, and left his tower with the crown.
+      She carried the crown to the city by way of the Grey River, and was made
+      queen.
+
+      That isn't a command. Type "help" for the list.
+
+      That isn't a command. Type "help" for the list.
+
+
+      """
+  })
+}
+
+test "print short leaves out a repeat, starts afresh, and leaves print alone" with scenarios {
+  with_tool(() => {
+    expect replies("1.1.3.3\n1.2.3.2\nprint short\nprint\nprint short\n") == """
+      1.1.3.3  Her road brought her to the edge of the Thornwood.
+        1.1.3.3.1  She squared her shoulders.
+        1.1.3.3.2  After that, her road brought her to the edge of the Thornwood.
+        1.1.3.3.3  She nodded to herself.
+
+      1.2.3.2  She kept on until she saw daylight between the trunks.
+        1.2.3.2.1  She squared her shoulders.
+        1.2.3.2.2  Then she kept on until she saw daylight between the trunks.
+        1.2.3.2.3  She tucked a curl behind her ear.
+
+      The old king promised his throne to whoever fetched the crown back from the
+      wizard, but the miller's daughter could not be spared while the mill wheel was
+      jammed. She got the mill wheel turning. She tied a loaf and an onion in a
+      cloth. She kissed her father on his floury cheek. She squared her shoulders.
+      After that, her road brought her to the edge of the Thornwood. She nodded to
+      herself.
+
+      A hedge of thorns had grown clean across the path. She opened a way through
+      the thorns. She followed the path in under the oaks. Then she kept on until
+      she saw daylight between the trunks. She tucked a curl behind her ear. Her
+      road tilted up, and brought her to the High Pass. She dug her way over the
+      High Pass, and came to the foot of the wizard's tower. She proved sharper than
+      the wizard, and left his tower with the crown.
+
+      She carried the crown to the city by way of the Grey River, and was made
+      queen.
+
+      The old king promised his throne to whoever fetched the crown back from the
+      wizard, but the miller's daughter could not be spared while the mill wheel was
+      jammed. She got the mill wheel turning. She tied a loaf and an onion in a
+      cloth. She kissed her father on his floury cheek. She squared her shoulders.
+      After that, her road brought her to the edge of the Thornwood. She nodded to
+      herself.
+
+      A hedge of thorns had grown clean across the path. She opened a way through
+      the thorns. She followed the path in under the oaks. She squared her
+      shoulders. Then she kept on until she saw daylight between the trunks. She
+      tucked a curl behind her ear. Her road tilted up, and brought her to the High
+      Pass. She dug her way over the High Pass, and came to the foot of the wizard's
+      tower. She proved sharper than the wizard, and left his tower with the crown.
+
+      She carried the crown to the city by way of the Grey River, and was made
+      queen.
+
+      The old king promised his throne to whoever fetched the crown back from the
+      wizard, but the miller's daughter could not be spared while the mill wheel was
+      jammed. She got the mill wheel turning. She tied a loaf and an onion in a
+      cloth. She kissed her father on his floury cheek. She squared her shoulders.
+      After that, her road brought her to the edge of the Thornwood. She nodded to
+      herself.
+
+      A hedge of thorns had grown clean across the path. She opened a way through
+      the thorns. She followed the path in under the oaks. Then she kept on until
+      she saw daylight between the trunks. She tucked a curl behind her ear. Her
+      road tilted up, and brought her to the High Pass. She dug her way over the
+      High Pass, and came to the foot of the wizard's tower. She proved sharper than
+      the wizard, and left his tower with the crown.
+
+      She carried the crown to the city by way of the Grey River, and was made
+      queen.
+
+
+      """
+  })
+}
+
+test "a sentence that's folded away or opened hasn't been told" with scenarios {
+  with_tool(() => {
+    expect replies("1.1.3.3\n1.2.3.2\n2.3.3.2\nfold 1.1.3.3\nprint short\n1.2.3.2.1\nprint short\n")
+      == """
+        1.1.3.3  Her road brought her to the edge of the Thornwood.
+          1.1.3.3.1  She squared her shoulders.
+          1.1.3.3.2  After that, her road brought her to the edge of the Thornwood.
+          1.1.3.3.3  She nodded to herself.
+
+        1.2.3.2  She kept on until she saw daylight between the trunks.
+          1.2.3.2.1  She squared her shoulders.
+          1.2.3.2.2  Then she kept on until she saw daylight between the trunks.
+          1.2.3.2.3  She tucked a curl behind her ear.
+
+        2.3.3.2  She swung a leg over the banister, shot out of the tower door, and
+                 landed on her feet.
+          2.3.3.2.1  She squared her shoulders.
+          2.3.3.2.2  A moment later she swung a leg over the banister, shot out of the
+                     tower door, and landed on her feet.
+          2.3.3.2.3  She saved that up, to tell by the fire some day.
+
+        1.1.3.3  Her road brought her to the edge of the Thornwood.
+
+        The old king promised his throne to whoever fetched the crown back from the
+        wizard, but the miller's daughter could not be spared while the mill wheel was
+        jammed. She got the mill wheel turning. She tied a loaf and an onion in a
+        cloth. She kissed her father on his floury cheek. Her road brought her to the
+        edge of the Thornwood.
+
+        A hedge of thorns had grown clean across the path. She opened a way through
+        the thorns. She followed the path in under the oaks. She squared her
+        shoulders. Then she kept on until she saw daylight between the trunks. She
+        tucked a curl behind her ear. Her road tilted up, and brought her to the High
+        Pass. She dug her way over the High Pass, and came to the foot of the wizard's
+        tower.
+
+        She got into the tower, though it had no door, and went on to the wizard's
+        study. She turned the wizard's own spell on him, and took the crown. The
+        wizard's broom sprang up to guard the stair. She put a stop to the broom. She
+        bundled the crown into her apron. A moment later she swung a leg over the
+        banister, shot out of the tower door, and landed on her feet. She saved that
+        up, to tell by the fire some day. Her road ran down at last to the Grey River.
+
+        She carried the crown to the city by way of the Grey River, and was made
+        queen.
+
+        1.2.3.2.1  She squared her shoulders.
+          1.2.3.2.1.1  She rolled one shoulder back.
+          1.2.3.2.1.2  She rolled the other shoulder back to match.
+          1.2.3.2.1.3  She stuck out her chin.
+
+        The old king promised his throne to whoever fetched the crown back from the
+        wizard, but the miller's daughter could not be spared while the mill wheel was
+        jammed. She got the mill wheel turning. She tied a loaf and an onion in a
+        cloth. She kissed her father on his floury cheek. Her road brought her to the
+        edge of the Thornwood.
+
+        A hedge of thorns had grown clean across the path. She opened a way through
+        the thorns. She followed the path in under the oaks. She rolled one shoulder
+        back. She rolled the other shoulder back to match. She stuck out her chin.
+        Then she kept on until she saw daylight between the trunks. She tucked a curl
+        behind her ear. Her road tilted up, and brought her to the High Pass.
+
+        She dug her way over the High Pass, and came to the foot of the wizard's
+        tower. She got into the tower, though it had no door, and went on to the
+        wizard's study. She turned the wizard's own spell on him, and took the crown.
+
+        The wizard's broom sprang up to guard the stair. She put a stop to the broom.
+        She bundled the crown into her apron. She squared her shoulders. A moment
+        later she swung a leg over the banister, shot out of the tower door, and
+        landed on her feet. She saved that up, to tell by the fire some day. Her road
+        ran down at last to the Grey River. She carried the crown to the city by way
+        of the Grey River, and was made queen.
+
+
+        """
+  })
+}
+
+test "print short keeps print's paragraphs, and the last opened passage" with scenarios {
+  with_tool(() => {
+    expect replies("2.1.3.2\n3.1.3.3\n1.3.3.3\nprint short\n.1\n", "--seed 2") == """
+      2.1.3.2  She waded through the giant's doormat.
+        2.1.3.2.1  She squared her shoulders.
+        2.1.3.2.2  Then she waded through the giant's doormat.
+        2.1.3.2.3  She tucked a curl behind her ear.
+
+      3.1.3.3  She came over the last hill, and down to the city gate.
+        3.1.3.3.1  She squared her shoulders.
+        3.1.3.3.2  At last she came over the last hill, and down to the city gate.
+        3.1.3.3.3  She tucked a curl behind her ear.
+
+      1.3.3.3  She came to a cliff with hinges, which was the giant's door.
+        1.3.3.3.1  She squared her shoulders.
+        1.3.3.3.2  After that, she came to a cliff with hinges, which was the
+                   giant's door.
+        1.3.3.3.3  She nodded to herself.
+
+      The miller's daughter got leave to go after the giant and the stolen crown,
+      and came to Gallows Moor. She got past the black hound of Gallows Moor, and
+      went on to the Grey River. A flood had knocked every plank off the bridge. She
+      mended the bridge. She stepped out onto the bridge. She crossed to the far
+      bank, and every peg held. She squared her shoulders. After that, she came to a
+      cliff with hinges, which was the giant's door. She nodded to herself.
+
+      The giant's latch was thirty feet above her head. She got the giant's door
+      unlatched. She scrambled up the giant's doorsill. Then she waded through the
+      giant's doormat. She tucked a curl behind her ear. She stood in the giant's
+      hall, no taller than his boot. She sent the giant to sleep, and took the crown
+      off his thumb. She escaped past the giant's cat with the crown, and went on to
+      the Whispering Marsh.
+
+      A fog came down, so thick that she could not tell path from pool. She got rid
+      of the fog. She hopped from tussock to tussock. She paid no heed to the reeds,
+      which whispered that she should turn back. At last she came over the last
+      hill, and down to the city gate. She roused the city to let her in, and
+      pressed on to the throne room. She proved that the crown was the true one, and
+      was crowned with it.
+
+      1.3.3.3.1  She squared her shoulders.
+        1.3.3.3.1.1  She rolled one shoulder back.
+        1.3.3.3.1.2  She rolled the other shoulder back to match.
+        1.3.3.3.1.3  She stuck out her chin.
+
+
+      """
+  })
+}
+
+test "a sentence with an opener is no repeat of one without" with scenarios {
+  with_tool(() => {
+    expect replies("1.1.3.3.1.3\n1.2.3.2.1\nprint short\n") == """
+      1.1.3.3.1.3  She stuck out her chin.
+        1.1.3.3.1.3.1  As luck would have it, her hem came down and tripped her.
+        1.1.3.3.1.3.2  She put her hem to rights.
+        1.1.3.3.1.3.3  Then she stuck out her chin.
+
+      1.2.3.2.1  She squared her shoulders.
+        1.2.3.2.1.1  She rolled one shoulder back.
+        1.2.3.2.1.2  She rolled the other shoulder back to match.
+        1.2.3.2.1.3  She stuck out her chin.
+
+      The old king promised his throne to whoever fetched the crown back from the
+      wizard, but the miller's daughter could not be spared while the mill wheel was
+      jammed. She got the mill wheel turning. She tied a loaf and an onion in a
+      cloth. She kissed her father on his floury cheek.
+
+      She rolled one shoulder back. She rolled the other shoulder back to match. As
+      luck would have it, her hem came down and tripped her. She put her hem to
+      rights. Then she stuck out her chin. After that, her road brought her to the
+      edge of the Thornwood. She nodded to herself.
+
+      A hedge of thorns had grown clean across the path. She opened a way through
+      the thorns. She followed the path in under the oaks. She stuck out her chin.
+      Then she kept on until she saw daylight between the trunks. She tucked a curl
+      behind her ear. Her road tilted up, and brought her to the High Pass.
+
+      She dug her way over the High Pass, and came to the foot of the wizard's
+      tower. She proved sharper than the wizard, and left his tower with the crown.
+      She carried the crown to the city by way of the Grey River, and was made
+      queen.
 
 
       """

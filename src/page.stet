@@ -1,5 +1,6 @@
 // Lays sentences out as lines for the terminal.
 import unicode/wrapping
+import ./abridge
 import ./address { Part }
 import ./helpers { Helper }
 import ./sentence { Sentence }
@@ -47,14 +48,27 @@ pub fn loan(owner: Helper, from: [Part], to: [Part]) -> List<Text> {
   labeled("{address.format(from)}  ", punctuate("{tool_name(owner)}, back in {address.format(to)}"))
 }
 
-// The sentences as running prose, with a blank line between paragraphs.
-pub fn prose(sentences: [Sentence]) -> List<Text> {
+pub fn prose(sentences: [Sentence]) -> List<Text> { paragraphs(sentences, _ => true) }
+
+pub fn short_prose(sentences: [Sentence]) -> List<Text> {
+  kept = abridge.kept(sentences)
+  paragraphs(sentences, at => kept[at])
+}
+
+// Running prose, with a blank line between paragraphs. Leaving a sentence out moves no break.
+fn paragraphs(sentences: [Sentence], is_kept: fn(Int) -> Bool) -> List<Text> {
   var lines = List<Text>(), start = 0
   while start < sentences.size {
     end = start + paragraph_size(sentences[start..])
-    if start > 0 { lines.push("") }
-    lines.append(wrap(sentences[start..end].map(tell).join(" "), width))
+    var told = List<Text>()
+    for at in start..end {
+      if is_kept(at) { told.push(tell(sentences[at])) }
+    }
+
     start = end
+    if told.is_empty() { continue }
+    if not lines.is_empty() { lines.push("") }
+    lines.append(wrap(told.join(" "), width))
   }
 
   lines

@@ -20,7 +20,7 @@ spec fn shape_after(command: Command, shape: Shape) -> Shape {
     :open(address) => shape.opened(address)
     :more(address) => shape.deepened(address)
     :fold(address) => if shape.is_open(address) { shape.folded_at(address) } else { shape }
-    :facts(_) | :loans(_) | :list | :print | :help | :nothing | :quit => shape
+    :facts(_) | :loans(_) | :list | :print | :print_short | :help | :nothing | :quit => shape
   }
 }
 
@@ -43,6 +43,7 @@ pub fn Session.reply(edit self, line: Str) -> List<Text>? {
     :loans(address) => @loans(address)
     :list => page.list(@tale.sentences())
     :print => page.prose(@tale.sentences())
+    :print_short => page.short_prose(@tale.sentences())
     :help => commands.help.lines().map(row => "{row}")
     :nothing => List<Text>()
     :quit => none
