@@ -336,3 +336,9 @@ pub fn read_closely(whole: Sentence, address: [Part], levels: Int) -> Reader {
 
   reader.after_passage(sentence, levels)
 }
+
+// Reads just these sentences, one after another.
+pub fn read_through(sentences: [Sentence]) {
+  var reader = Reader()
+  for sentence in sentences { reader = reader.after_sentence(sentence) }
+}

@@ -1,0 +1,97 @@
+// What `print short` gives has to make sense to someone who hears nothing else.
+import random
+import ./address { Part }
+import ./sentence { whole_tale }
+import ./tale { Tale }
+import ./words/reader { read_through }
+
+fn level(seed: Int, depth: Int) -> List<Sentence> {
+  var tale = Tale.new(seed)
+  for _ in 0..depth { tale.deepen([]) }
+  tale.sentences()
+}
+
+// A tale with a few passages, at any depth, opened widely enough to repeat each other.
+fn dug_at_random(seed: Int) -> List<Sentence> {
+  // Errands nest in the middle part.
+  parts = [Part.first, :second, :second, :third]
+  var rng = random.new(seed), tale = Tale.new(seed)
+  for _ in 0..6 {
+    passage = List.filled_by(rng.below(16), _ => parts[rng.below(parts.size)])
+    for _ in 0..=rng.below(5) { tale.deepen(passage) }
+  }
+
+  tale.sentences()
+}
+
+fn chosen(sentences: [Sentence], stays: [Bool]) -> List<Sentence> {
+  var told = List<Sentence>()
+  for at, sentence in sentences {
+    if stays[at] { told.push(sentence) }
+  }
+
+  told
+}
+
+// With only these events, each one has what it needs, and she ends up crowned and owing nothing.
+fn holds_together(told: [Sentence]) -> Bool {
+  keeper = told[0].before.keeper
+  var world = World.beginning(keeper)
+  for sentence in told {
+    if not sentence.event.can_happen(world) { return false }
+    if sentence.event is :step(:meet(:hitch(hitch, owner))) | :beat(:meet(:hitch(hitch, owner)), _)
+        and world.holds(:tool_of(owner)) != (hitch.delays == :returning) {
+      return false
+    }
+
+    world = sentence.event.after(world)
+  }
+
+  world == World.ending(keeper)
+}
+
+fn expect_sense(sentences: [Sentence]) {
+  told = chosen(sentences, kept(sentences))
+  expect holds_together(told)
+  read_through(told)
+}
+
+test "the short tale holds together, by its facts and its English, at each full level" {
+  set_time_limit(120s)
+  expect_sense(level(each(1, 2, 17), each(0..=8)))
+}
+
+test "the short tale holds together, however unevenly it's opened" (seed: Int) {
+  set_time_limit(120s)
+  expect_sense(dug_at_random(seed))
+}
+
+// The passage's sentences that stay, after seven `more`s with seed 1.
+fn short_passage(number: Str) -> List<Text> {
+  passage = address.parse(number) else panic("that isn't a sentence's number")
+  sentences = level(1, 7)
+  chosen(sentences, kept(sentences))
+    .filter(sentence => sentence.address.first_items(passage.size) == passage)
+    .map(tell)
+}
+
+test "she counts to three just once in seven levels" {
+  expect level(1, 7).count(sentence => tell(sentence) == "She counted to three.") == 25
+  expect short_passage("0").count(text => text == "She counted to three.") == 1
+}
+
+test "a setback in new words keeps its cure, though that's a repeat" {
+  expect short_passage("3.1.2.2.2.3").first_items(2)
+    == ["At that moment her fingers went numb.", "She brought her fingers back to life."]
+}
+
+test "a setback and its cure both go if both are repeats" {
+  expect short_passage("3.1.2.1.3.1") == ["Then the boatwright gave the mallet a fond look."]
+}
+
+test "a trifle that's newly found is given up, though that's a repeat" {
+  expect short_passage("3.1.2.2.1.2") == [
+    "She found a button among the pebbles.",
+    "She made sure that the button would stay put, and left it there.",
+  ]
+}
