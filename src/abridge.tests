@@ -1,5 +1,6 @@
 // What `print short` gives has to make sense to someone who hears nothing else.
 import random
+import ./abridge_model { expected_to_stay }
 import ./address { Part }
 import ./sentence { whole_tale }
 import ./tale { Tale }
@@ -64,6 +65,18 @@ test "the short tale holds together, by its facts and its English, at each full 
 test "the short tale holds together, however unevenly it's opened" (seed: Int) {
   set_time_limit(120s)
   expect_sense(dug_at_random(seed))
+}
+
+test "the sentences that stay are the model's, however unevenly the tale is opened" (seed: Int) {
+  set_time_limit(120s)
+  sentences = dug_at_random(seed)
+  expect kept(sentences) == expected_to_stay(sentences)
+}
+
+test "the sentences that stay are the model's at seven levels" {
+  set_time_limit(120s)
+  sentences = level(each(1, 2, 17), 7)
+  expect kept(sentences) == expected_to_stay(sentences)
 }
 
 // The passage's sentences that stay, after seven `more`s with seed 1.

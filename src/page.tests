@@ -18,3 +18,37 @@ test "a tale that's open four levels deep has a paragraph for each chapter" {
   for _ in 0..4 { tale.deepen([]) }
   expect prose(tale.sentences()).count(line => line == "") == 8
 }
+
+fn split_paragraphs(lines: [Text]) -> List<Text> {
+  lines.join("\n").split_text("\n\n").map(paragraph => paragraph.replace("\n", " "))
+}
+
+test "short prose is what's left of each of prose's paragraphs, and an empty one goes" {
+  var tale = Tale.new(each(1, 2, 17))
+  for _ in 0..8 { tale.deepen([]) }
+  sentences = tale.sentences()
+  kept = abridge.kept(sentences)
+
+  var expected = List<Text>(), at = 0, emptied = 0
+  for paragraph in split_paragraphs(prose(sentences)) {
+    var unread = "{paragraph} ", left = List<Text>()
+    while unread != "" {
+      text = tell(sentences[at])
+      unread = unread.strip_prefix("{text} ") else panic("the paragraph doesn't go on that way")
+      if kept[at] { left.push(text) }
+      at += 1
+    }
+
+    if left.is_empty() { emptied += 1 } else { expected += wrap(left.join(" "), 78) + [""] }
+  }
+
+  expect emptied > 0
+  expect short_prose(sentences) + [""] == expected
+}
+
+test "a gap at the end of the tale leaves no blank line" {
+  var tale = Tale.new(1)
+  for _ in 0..4 { tale.deepen([]) }
+  sentences = tale.sentences()
+  expect paragraphs(sentences, at => at < 9) == prose(sentences[..9])
+}

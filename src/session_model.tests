@@ -2,6 +2,7 @@
 // takes its English from the program, but has its own numbers, its own record of what's open and
 // its own layout.
 import random
+import ./abridge_model { expected_to_stay }
 import ./address { Part }
 import ./commands { help }
 import ./sentence { Sentence, whole_tale }
@@ -13,7 +14,7 @@ import ./words/telling { tell }
 type Digits = List<Part> where it.size <= 3
 type Target = unnamed | number(Digits) | dotted(Digits)
 type Verb = bare | open | how | more | fold | facts | loans
-type Word = list | print | help | dance
+type Word = list | print | print_short | help | dance
 type Action = aim(Verb, Target) | misaim(Verb) | say(Word)
 type Spelling = plain | short | loud
 type Turns = List<(Action, Spelling)> where it.size <= 24
@@ -36,7 +37,7 @@ fn typed(action: Action, spelling: Spelling) -> Text {
     :aim(verb, :number(parts)) => "{verb.word()} {written(digits(parts), stop)}"
     :aim(verb, :dotted(parts)) => "{verb.word()} .{written(digits(parts), stop)}"
     :misaim(verb) => "{verb.word()} 1{stop}4"
-    :say(word) => word.name
+    :say(word) => word.name.replace("_", " ")
   }
 
   if spelling == :loud { " \t{line.upper_ascii()}  " } else { line.trim() }
@@ -161,6 +162,16 @@ fn Model.obey(edit self, verb: Verb, number: Str) -> List<Text> {
   }
 }
 
+fn Model.short_prose(self) -> Text {
+  sentences = @showing("").map(number => @sentence(number))
+  var told = List<Text>()
+  for at, stays in expected_to_stay(sentences) {
+    if stays { told.push(tell(sentences[at])) }
+  }
+
+  told.join(" ")
+}
+
 // Prose comes as one long line. Its paragraphs are tested in page.tests.
 fn Model.reply(edit self, action: Action) -> List<Text> {
   match action {
@@ -173,6 +184,7 @@ fn Model.reply(edit self, action: Action) -> List<Text> {
     :aim(verb, :dotted(parts)) => @obey(verb, @last + digits(parts))
     :say(:list) => @list("")
     :say(:print) => [@showing("").map(number => tell(@sentence(number))).join(" ")]
+    :say(:print_short) => [@short_prose()]
     :say(:help) => help.lines().map(row => "{row}")
     :say(:dance) => ["That isn't a command. Type \"help\" for the list."]
   }
@@ -188,7 +200,7 @@ fn take_turn(
   spelling: Spelling = :plain,
 ) {
   var reply = session.reply(typed(action, spelling)) else panic("the session ended")
-  if action == :say(:print) { reply = [reply.filter(line => line != "").join(" ")] }
+  if action is :say(:print | :print_short) { reply = [reply.filter(line => line != "").join(" ")] }
   expected = model.reply(action)
   expect reply == expected
 }
@@ -202,6 +214,8 @@ fn expect_agreement(seed: Int, turns: [(Action, Spelling)]) {
       take_turn(edit session, edit model, :aim(:fold, :number([])))
     }
   }
+
+  take_turn(edit session, edit model, :say(:print_short))
 
   // These two show all that the session remembers.
   take_turn(edit session, edit model, :say(:list))
