@@ -7,7 +7,10 @@ import ./world { World }
 
 // Says of each sentence whether it stays.
 pub fn kept(sentences: [Sentence]) -> List<Bool> {
-  var stays = first_tellings(sentences)
+  claim result.size == sentences.size
+  claim every at, text in sentences.map(tell) { result[at] or sentences.map(tell)[..at].has(text) }
+
+  var stays = first_tellings(sentences.map(tell))
 
   // Troubles go first, since a cure that stays needs its remedy in hand.
   keep_both_ends(edit stays, sentences, :facing)
@@ -15,9 +18,20 @@ pub fn kept(sentences: [Sentence]) -> List<Bool> {
   stays
 }
 
-fn first_tellings(sentences: [Sentence]) -> List<Bool> {
-  var told = Set<Text>()
-  sentences.map(sentence => told.put(tell(sentence)))
+fn first_tellings(texts: [Text]) -> List<Bool> {
+  claim result.size == texts.size
+  claim every at, text in texts { result[at] == not texts[..at].has(text) }
+
+  var told = Set<Text>(), is_first = List<Bool>()
+  for at, text in texts {
+    invariant every other: Text { told.has(other) == texts[..at].has(other) }
+    invariant is_first.size == at
+    invariant every done in 0..at { is_first[done] == not texts[..done].has(texts[done]) }
+
+    is_first.push(told.add(text))
+  }
+
+  is_first
 }
 
 // A stretch of the tale in which she faces the trouble that a remedy is for, or holds that remedy.
@@ -60,6 +74,11 @@ fn handled(event: Event) -> Remedy? {
 
 // If any sentence of a spell stays, then so do the ones that begin and end it.
 fn keep_both_ends(edit stays: List<Bool>, sentences: [Sentence], spell: Spell) {
+  claim stays.size == old stays.size
+  claim every at in 0..stays.size {
+    if (old stays)[at] { stays[at] }
+  }
+
   var beginnings = [0; remedy_count]
   for at, sentence in sentences {
     remedy = spell.remedy_in(sentence.event) else continue

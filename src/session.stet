@@ -32,6 +32,7 @@ pub fn Session.reply(edit self, line: Str) -> List<Text>? {
     @tale.shape == shape_after(typed, old @tale.shape)
   }
 
+  claim if commands.parse(line, old @last_opened) returns :print_short { self == old self }
   claim if commands.parse(line, old @last_opened) fails _ { self == old self }
 
   command = commands.parse(line, @last_opened) catch mistake { return [explain(mistake)] }
