@@ -51,6 +51,8 @@ pub fn loan(owner: Helper, from: [Part], to: [Part]) -> List<Text> {
 pub fn prose(sentences: [Sentence]) -> List<Text> { paragraphs(sentences, _ => true) }
 
 pub fn short_prose(sentences: [Sentence]) -> List<Text> {
+  proved require abridge.is_whole_tale(sentences)
+
   kept = abridge.kept(sentences)
   paragraphs(sentences, at => kept[at])
 }
