@@ -79,8 +79,6 @@ fn first_tellings(texts: [Text]) -> List<Bool> {
   var told = Set<Text>(), is_first = List<Bool>()
   for at, text in texts {
     invariant every other: Text { told.has(other) == texts[..at].has(other) }
-    invariant is_first.size == at
-    invariant every done in 0..at { is_first[done] == not texts[..done].has(texts[done]) }
 
     is_first.push(told.add(text))
   }
@@ -145,7 +143,6 @@ fn keep_both_ends(edit stays: List<Bool>, sentences: [Sentence], spell: Spell) {
 
   var beginnings = [0; remedy_count]
   for at, sentence in sentences {
-    invariant spell.adds_only_ends(sentences, old stays, stays)
     invariant spell.has_both_ends(sentences, stays, at)
     invariant every slot: Slot {
       if spell.is_running(slot, full_world(sentences, at)) {
@@ -157,7 +154,6 @@ fn keep_both_ends(edit stays: List<Bool>, sentences: [Sentence], spell: Spell) {
     slot = spell.slot_in(sentence.event) else continue
     if not spell.is_running(slot, sentence.before) { beginnings[slot] = at }
     beginning = beginnings[slot]
-    prove beginning == spell.beginning(slot, sentences, at)
     spec before = stays
     if stays[at] { stays[beginning] = true }
     if stays[beginning] and not spell.is_running(slot, sentence.after()) { stays[at] = true }

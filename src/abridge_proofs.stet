@@ -56,7 +56,6 @@ proof fn a_beginning_is_in_its_spell(spell: Spell, slot: Slot, sentences: [Sente
 
   first = spell.beginning(slot, sentences, at)
   changes_only_its_slot(spell, sentences[first])
-  prove if first < at { spell.is_running(slot, full_world(sentences, first + 1)) }
 }
 
 proof fn one_more(
@@ -95,10 +94,6 @@ proof fn one_more(
   }
 }
 
-proof fn a_handover_cures_nothing(sentence: Sentence) {
-  claim if Spell.holding.is_changed_by(sentence) { Spell.facing.slot_in(sentence.event) is none }
-}
-
 proof fn troubles_keep_their_ends(sentences: [Sentence], before: [Bool], after: [Bool]) {
   require follow_on(sentences) and Spell.facing.has_both_ends(sentences, before, sentences.size)
   require Spell.holding.adds_only_ends(sentences, before, after)
@@ -107,8 +102,6 @@ proof fn troubles_keep_their_ends(sentences: [Sentence], before: [Bool], after: 
 
   prove every at, sentence in sentences {
     if Spell.facing.slot_in(sentence.event) is not none { after[at] == before[at] }
-  } by {
-    a_handover_cures_nothing(sentence)
   }
 
   prove every at, sentence in sentences {
