@@ -17,3 +17,11 @@ printf '%s\nprint\nfold 0\nprint\n' "$deep" | "$PROGRAM" > deep
 [ "$(grep -c "The eel-catcher's boathook, back in" loans)" = 1 ]
 [ "$(grep -c "The sign painter's paintbrush, back in" loans)" = 1 ]
 [ "$(grep -c "The weevil's bodkin, back in" loans)" -gt 1 ]
+
+# The short tale has a gesture once, and far fewer words.
+{ yes more | head -n 9; printf '%s\nhelp\nprint\n' "$deep"; } | "$PROGRAM" | sed '1,/^that you opened last/d' > full
+{ yes more | head -n 9; printf '%s\nhelp\nprint short\n' "$deep"; } | "$PROGRAM" | sed '1,/^that you opened last/d' > short
+[ "$(tr '\n' ' ' < full | grep -o 'She counted to three\.' | wc -l)" -gt 100 ]
+[ "$(tr '\n' ' ' < short | grep -o 'She counted to three\.' | wc -l)" = 1 ]
+[ "$(wc -w < short)" -gt 20000 ]
+[ "$(wc -w < short)" -lt "$(($(wc -w < full) * 2 / 3))" ]
