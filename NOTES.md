@@ -5,7 +5,8 @@
   makes no exception, but that would break rules 2, 3 and 6. After seven `more`s with seed 1, "At
   that moment her fingers went numb." (3.1.2.2.2.3.1) is new and its cure is a repeat, so she would
   go on to do fine work with numb fingers. Tools would be lent again without having come back. Here
-  those rules win, and a repeat stays just where a sentence that's told depends on it.
+  those rules win, and a repeat stays just where a sentence that's told depends on it. That's 163
+  of that tale's 914 repeats, and none at five levels.
 
 ## Rules that must always hold
 1. Any sentence opens into exactly three, whatever state she's in. They start where it started and
@@ -71,7 +72,8 @@
 - A repeat is left out unless what's told depends on it. If any of a trouble is told, from where it
   strikes to its cure, so are those two sentences. If she is told to get, use or give up a tool or a
   trifle, or a hitch holds up its return, so are the sentences where she gets it and gives it up. A
-  repeated gesture always goes, and so does an errand that's all repeats.
+  repeated gesture always goes, and so does an errand that's all repeats. A sentence that takes her
+  or the crown somewhere new always stays.
 - `print short` breaks paragraphs where `print` does, and wraps what's left of each. One with nothing
   left goes, along with its blank line. Nothing marks a gap.
 - People, and each place's own small helper, stay where they live. Other small creatures turn up

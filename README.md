@@ -36,12 +36,17 @@ Type `0`, and then the number of any sentence:
 | `loans`, `loans 2.1` | see who lent her what and where it's back, in the whole tale or in one passage |
 | `list` | see the tale as it stands, with each sentence's number |
 | `print` | see the tale as it stands, as prose |
-| `print short` | see the same prose without the repeats |
+| `print short` | see the same prose without the repeats, except those that the rest depends on |
 | `help`, `quit` | see the commands, or leave |
 
 Commands can come from a pipe too. This ends with the tale in 81 sentences:
 
     printf 'more\nmore\nmore\nmore\nprint\n' | tmp/main
+
+`print short` leaves out a sentence that has exactly the words of an earlier one. A repeat stays if
+the tale would contradict itself without it, such as the cure of a setback that came in new words,
+or the return of a tool that she was just lent. Seven levels with seed 1 go from 2,187 sentences to
+1,436, of which 163 are such repeats.
 
 ## How large a tale can get
 No tale is refused for its size, so the program stops if memory or the stack runs out. These figures
@@ -51,13 +56,14 @@ are rough:
 |-|-|-|-|
 | Twelve full levels, or 531,441 sentences | `more` twelve times | 1 s | 310 MB |
 | Fifteen full levels, or 14 million sentences | `more` fifteen times, and `loans` | 40 s | 8 GB |
-| One sentence open 30,000 levels down | `print` or `loans` | up to 4 s | 3 GB |
+| One sentence open 30,000 levels down | `print`, `print short` or `loans` | up to 4 s | 3 GB |
 | One sentence open 100,000 levels down | opening and folding it | 1 s | 30 MB |
 | One sentence open 400,000 levels down | opening it | 6 s | 100 MB |
 
 Each `more` triples the memory. What `list`, `print` and `loans` need grows with the square of the
 deepest open level, even for `loans` on one small passage, so at 100,000 levels it would be over
-30 GB. Opening a sentence a million levels down overflows the stack.
+30 GB. Opening a sentence a million levels down overflows the stack. `print short` takes about the
+same time and memory as `print`.
 
 ## What's proved, and what's tested
 Behind each sentence is an event, which needs and changes a few facts: where she is, who has the
@@ -104,6 +110,12 @@ These are proved of the loans that are found for the whole tale, however it's op
 - Every such loan is there once, in the order in which they begin, and it ends before that tool is
   lent again.
 
+These are proved of the sentences that `print short` chooses from those that show:
+- Every first telling stays, and every repeated gesture goes.
+- Going by their events alone, what each one needs is true when it's reached, and she ends up
+  crowned, with nothing on loan and nothing left to put right.
+- It opens and folds nothing, and doesn't change which passage was opened last.
+
 The proofs start from a command that has been understood, and stop at the list of sentences. They
 don't cover running out of memory or stack. The rest is only tested:
 - That sentences open into helpers, tools and setbacks. The proofs would allow nothing but gestures.
@@ -111,6 +123,9 @@ don't cover running out of memory or stack. The rest is only tested:
   in all 180 plots and in random tales, and that seven have 1,000 with seeds 1, 2 and 17.
 - Which loans belong to a passage, and what `loans` prints. The model below reads them from the
   words of `facts`.
+- That `print short` leaves out every other repeat that nothing depends on, which is compared with a
+  slow model, and that a hitch holds up a return only while she has the tool. Also that it prints
+  what it chose in the words, order and paragraphs of `print`.
 - That no tool changes hands while its price is unpaid or a hitch is holding it up, even in the
   middle of another errand.
 - How a line is understood, which passage was opened last, what each command prints, and the page
@@ -136,6 +151,8 @@ It reads each passage both folded and open. It covers the first eight levels of 
 which have every thief and land, and goes four to seven levels into their journeys, three climbs,
 cures of her speech and gifts to creatures, and eight into her crowning. It covers four levels of
 all 180 choices of a thief and a road. In other tales it digs at random, up to 52 levels down.
+It also reads what `print short` gives, for up to eight full levels of those three seeds, and for
+tales that are dug at random.
 
 A place's own setbacks are written to suit any moment there. It's tested that their words name
 nothing that the plot changes in that place, such as the millstone or the wizard, by a list that's
@@ -153,6 +170,8 @@ Other details, such as how much she has in her hands, aren't checked at all.
 - src/snags.stet has the setbacks that strike anywhere, and src/mishaps.stet each place's own.
   src/luck.stet decides which kind strikes.
 - src/ledger.stet finds the loans that show.
+- src/abridge.stet chooses the sentences for `print short`, and src/abridge_proofs.stet shows why
+  they hold together.
 - src/tale.stet and src/shape.stet keep what's open, and src/shape_rules.stet states the rules on
   opening and folding.
 - src/borrowing.stet states the rule on loans, src/recovery.stet the rule on lost powers, and
