@@ -12,6 +12,9 @@ fn level(seed: Int, depth: Int) -> List<Sentence> {
   tale.sentences()
 }
 
+// Each `more` can triple a passage, so one that's longer than this gets no more.
+const longest_passage = 100
+
 // A tale with a few passages, at any depth, opened widely enough to repeat each other.
 fn dug_at_random(seed: Int) -> List<Sentence> {
   // Errands nest in the middle part.
@@ -19,7 +22,9 @@ fn dug_at_random(seed: Int) -> List<Sentence> {
   var rng = random.new(seed), tale = Tale.new(seed)
   for _ in 0..6 {
     passage = List.filled_by(rng.below(16), _ => parts[rng.below(parts.size)])
-    for _ in 0..=rng.below(5) { tale.deepen(passage) }
+    for _ in 0..=rng.below(5) {
+      if tale.passage(passage).size <= longest_passage { tale.deepen(passage) }
+    }
   }
 
   tale.sentences()
@@ -65,6 +70,12 @@ test "the short tale holds together, by its facts and its English, at each full 
 test "the short tale holds together, however unevenly it's opened" (seed: Int) {
   set_time_limit(120s)
   expect_sense(dug_at_random(seed))
+}
+
+test "the short tale holds together after an act that's still folded" {
+  var tale = Tale.new(28)
+  for _ in 0..6 { tale.deepen([:second, :first]) }
+  expect_sense(tale.sentences())
 }
 
 test "the sentences that stay are the model's, however unevenly the tale is opened" (seed: Int) {

@@ -337,8 +337,11 @@ pub fn read_closely(whole: Sentence, address: [Part], levels: Int) -> Reader {
   reader.after_passage(sentence, levels)
 }
 
-// Reads just these sentences, one after another.
+// Reads just these sentences, one after another. An act doesn't say just where it leaves her, so
+// the reader learns that from its chapters.
 pub fn read_through(sentences: [Sentence]) {
   var reader = Reader()
-  for sentence in sentences { reader = reader.after_sentence(sentence) }
+  for sentence in sentences {
+    reader = reader.after_passage(sentence, if sentence.address.size == 1 { 1 } else { 0 })
+  }
 }
