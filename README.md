@@ -67,8 +67,12 @@ same time and memory as `print`.
 
 ## What's proved, and what's tested
 Behind each sentence is an event, which needs and changes a few facts: where she is, who has the
-crown, what she has yet to put right, and what she has borrowed or found. These are proved of the
-events, for every seed and at any depth:
+crown, what she has yet to put right, and what she has borrowed or found. A *trouble* is anything
+that she has to put right: one of the plot's nine great obstacles, or a smaller *setback*. A *hitch*
+is a setback that holds up a loan or its return. A *trifle* is a thing that she finds, such as a
+button, and a *gesture* is an action that changes nothing, such as a nod.
+
+These are proved of the events, for every seed and at any depth:
 - Any sentence opens. Its three parts start where it started, follow on from each other, and end
   where it ended.
 - However the tale is opened, what each sentence needs is true when it's reached, and the tale leads
@@ -81,7 +85,8 @@ events, for every seed and at any depth:
 - In the passage where a trouble strikes, it's cured before the event that it holds up.
 - Once a trouble has taken her speech, her sight or the use of her fingers, she makes no gesture and
   cures no other setback that calls for it, until that trouble is put right. Which troubles take
-  each power, and which gestures and setbacks call for it, is listed by hand.
+  each power, and which gestures and setbacks call for it, is listed by hand. That she does without
+  it while she borrows, searches or gives something back is only tested.
 - A place's own setback strikes and is cured only there. Its own helper asks a price, lends a tool
   and takes it back only there.
 - In the first five levels, no setback strikes twice. The same hitch with two different tools or
@@ -98,9 +103,10 @@ These are proved of opening and folding:
   changes nothing.
 - `more` opens each sentence that shows in its passage by one level, and leaves the others alone. On
   a hidden passage, it opens what `open` would.
-- Opening two sentences in either order gives the same tale. So do two `more`s on passages that
-  aren't hidden, and a `more` with an `open` or another `more` if neither passage is inside the
-  other. Otherwise the depth can differ, since `more` goes by what shows at the time.
+- Opening two sentences in either order gives the same tale.
+- A `more` can swap places with an `open` or another `more` if neither passage is inside the other.
+  Two `more`s can also swap if neither passage is hidden. Otherwise the depth can differ, since
+  `more` goes by what shows at the time.
 - Folding a passage brings back its own sentence, and every sentence outside it stays. Opening a
   sentence that shows and then folding it gives the tale that you had.
 
@@ -110,10 +116,12 @@ These are proved of the loans that are found for the whole tale, however it's op
 - Every such loan is there once, in the order in which they begin, and it ends before that tool is
   lent again.
 
-These are proved of the sentences that `print short` chooses from those that show:
-- Every first telling stays, and every repeated gesture goes.
-- Going by their events alone, what each one needs is true when it's reached, and she ends up
-  crowned, with nothing on loan and nothing left to put right.
+These are proved of `print short`:
+- Of the sentences that show, it chooses every first telling, and no repeated gesture.
+- With only those that it chooses, the tracked facts that each one needs are true when it's reached,
+  and she ends up crowned, with nothing on loan and nothing left to put right. That doesn't keep an
+  errand whole. She may pay for a tool and never be lent it, praise one that she never used, or
+  throw away "what was left" of a trifle that she has only just found.
 - It opens and folds nothing, and doesn't change which passage was opened last.
 
 The proofs start from a command that has been understood, and stop at the list of sentences. They
