@@ -42,3 +42,42 @@ another is given.
      peat-cutter standing on one leg like a heron" (3.1.2.1.1.1).
    - She has "bundled the crown into her apron" (2.3.3.1), and it's still there when "People saw
      what she was carrying" (3.2.3.2).
+
+## 2027-01-08, second review, at 8560896: no bug found
+
+This one looked where the review above didn't. Its four questions are still open.
+
+### What was tried
+- 300 random sessions of 60 commands on the built program, against a new model written from README.md
+  and NOTES.md. They mixed numbers such as `.2.1`, `fold` and `facts` with no number, hidden passages
+  and mistakes. Every reply had the right numbers, and `loans N` agreed with `facts` on 3,201 loans.
+- Digging 260 levels toward the most errands at once, with seeds 1, 2 and 17, until `facts` listed
+  about 40 things and the sentences opened into gestures. `list` and `print` agreed on the 33,315
+  sentences there, and the text stayed within 78 columns.
+- The other side of rule 6: that she gropes or makes signs only after the words have taken her sight
+  or speech. That held in those tales, and for up to twelve full levels, except in `print short` (5).
+- `print short` at five levels, for 1,500 seeds. It never kept a repeat.
+- Missing, repeated and malformed options, a byte-order mark, bad UTF-8, and a caller that waits on a
+  pipe for each reply.
+- Long sessions, and small commands on a large tale (6).
+
+### For the owner to decide
+The seed is 1.
+
+5. **`print short` can tell what a setback does to her, and leave out the setback.** After ten
+   `more`s it says "She pulled such a pitiful face that the bumblebee trusted her with a honey pot.
+   She returned the honey pot, and the bumblebee wished her luck." (from 1.2.2.1.1.2.3.3.2.1). Her
+   lost voice and its cure are repeats, so both are gone. At 1.2.1.1.1.1.2.1.2.1 she "groped about"
+   with nothing told to blind her. A search by phrases found 57 such sentences among the 148 in which
+   she gropes or makes signs, and none at nine levels. It isn't counted as a bug, since nothing is
+   contradicted and the ticket asks for repeats to go. But NOTES.md says "If any of a trouble is
+   told, from where it strikes to its cure, so are those two sentences", and a reader could take
+   that to cover these. Should the setback stay, or should that line say less? This goes with 2.
+6. **Opening sentences one by one slows down as the tale grows.** Piping in the 59,049 numbers that
+   have ten digits, and then `print`, took 2 min 52 s. Eleven `more`s and `print` took 0.7 s. With
+   nine digits it took 16 s, and with eight, 1.4 s. It isn't counted as a bug, since only a script
+   would do that, and one `open` takes only about 20 ms even at twelve levels. README.md's figures
+   don't mention it. Does it matter?
+7. **An opener can clash with the words after it.** Should these be reworded?
+   - 2.3.3.3.2.3.3: "At last her road ran down at last to the Grey River."
+   - 1.1.3.3.3.2.2: "Then on the whole, she thought that it was."
