@@ -58,6 +58,7 @@
 - Opening a sentence that's still hidden opens the passages around it. Opening one that's already
   open shows its three parts, and changes nothing in the tale.
 - Folding a passage forgets what was open inside it. Opening it again gives the same sentences.
+- Opening or folding one sentence takes about as long however much is open elsewhere.
 - With no number, `fold` and `facts` mean the passage that was opened last. After a fold, that's the
   passage around the folded one.
 - `facts` opens nothing, and works for a hidden sentence too.

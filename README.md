@@ -54,6 +54,7 @@ are rough:
 
 | Tale | Command | Time | Memory |
 |-|-|-|-|
+| Eleven full levels, or 177,147 sentences | piping in the 59,049 numbers, and folding each | 1 s | 30 MB |
 | Twelve full levels, or 531,441 sentences | `more` twelve times | 1 s | 310 MB |
 | Fifteen full levels, or 14 million sentences | `more` fifteen times, and `loans` | 40 s | 8 GB |
 | One sentence open 30,000 levels down | `print`, `print short` or `loans` | up to 4 s | 3 GB |
@@ -109,6 +110,8 @@ These are proved of opening and folding:
   `more` goes by what shows at the time.
 - Folding a passage brings back its own sentence, and every sentence outside it stays. Opening a
   sentence that shows and then folding it gives the tale that you had.
+- Marking a passage as open or folded takes a fixed number of steps for each digit of its number,
+  however much else is open. That the whole command is quick is only tested.
 
 These are proved of the loans that are found for the whole tale, however it's opened:
 - They agree with what's tracked for `facts`. Each runs from a sentence that leaves her holding a

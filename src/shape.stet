@@ -4,11 +4,16 @@ part shape_rules
 import cost
 import ./address { Part, is_within, precedes }
 
-pub type Shape = folded | unfolded(Shape, Shape, Shape)
+// Copies share their parts, so a change to one passage doesn't touch what's open elsewhere.
+pub type Shape = folded | unfolded(Frozen<(Shape, Shape, Shape)>)
+
+fn unfolded(take first: Shape, take second: Shape, take third: Shape) -> Shape {
+  :unfolded(Frozen.of((first, second, third)))
+}
 
 // The passages inside a folded one are folded too.
 pub fn Shape.part(self, part: Part) -> read Shape {
-  :unfolded(first, second, third) = self else return self
+  :unfolded((first, second, third)) = self else return self
   match part {
     :first => first
     :second => second
@@ -24,9 +29,9 @@ pub fn Shape.at(self, address: [Part]) -> Shape {
 
 fn Shape.with_part(self, part: Part, take inner: Shape) -> Shape {
   match part {
-    :first => :unfolded(inner, @part(:second), @part(:third))
-    :second => :unfolded(@part(:first), inner, @part(:third))
-    :third => :unfolded(@part(:first), @part(:second), inner)
+    :first => unfolded(inner, @part(:second), @part(:third))
+    :second => unfolded(@part(:first), inner, @part(:third))
+    :third => unfolded(@part(:first), @part(:second), inner)
   }
 }
 
@@ -62,7 +67,7 @@ pub spec fn Shape.showing(self) -> [[Part]] {
   claim every address in result { @shows(address) }
   claim every i in 1..result.size { precedes(result[i - 1], result[i]) }
 
-  :unfolded(first, second, third) = self else return [[]]
+  :unfolded((first, second, third)) = self else return [[]]
   inside([:first], first.showing())
     + inside([:second], second.showing())
     + inside([:third], third.showing())
@@ -98,6 +103,6 @@ pub fn Shape.folded_at(self, address: [Part]) -> Shape {
 pub fn Shape.deepened(self, address: [Part]) -> Shape {
   if address is [part, ..] { return @with_part(part, @part(part).deepened(address[1..])) }
 
-  :unfolded(first, second, third) = self else return @opened([])
-  :unfolded(first.deepened([]), second.deepened([]), third.deepened([]))
+  :unfolded((first, second, third)) = self else return @opened([])
+  unfolded(first.deepened([]), second.deepened([]), third.deepened([]))
 }

@@ -101,7 +101,7 @@ fn read_into(edit sentences: List<Sentence>, sentence: Sentence, shape: Shape) {
   claim sentences.size >= old sentences.size and sentences[..old sentences.size] == old sentences
   claim is_reading_of(sentences[old sentences.size..], sentence, shape)
 
-  :unfolded(first, second, third) = shape else return sentences.push(sentence)
+  :unfolded((first, second, third)) = shape else return sentences.push(sentence)
   parts = sentence.parts()
   spec start = sentences.size
   read_into(edit sentences, parts.0, first)
