@@ -576,3 +576,18 @@ test "a sentence with an opener is no repeat of one without" with scenarios {
       """
   })
 }
+
+test "it's the crowbar that sets her back on her feet" with scenarios {
+  with_tool(() => {
+    expect replies("2.1.2.2\n", "--seed 17") == """
+      2.1.2.2  She tipped the boulder down the hill with the crowbar.
+        2.1.2.2.1  She worked the tip of the crowbar under the boulder.
+        2.1.2.2.2  She hung from the end of the crowbar until it dipped and set her
+                   back on her feet.
+        2.1.2.2.3  The boulder leaned, thought about it, and went bounding down the
+                   hill.
+
+
+      """
+  })
+}

@@ -97,3 +97,21 @@ test "the words match the events, in enough tales to meet every helper" {
   for seed in 0..8 { check_passages(whole_tale(seed), 7, edit lenders) }
   expect lenders.size == Person.all.size + Creature.all.size
 }
+
+fn reads(seed: Int, number: Str) -> Text {
+  parts = address.parse(number) else panic("that isn't a sentence's number")
+  tell(whole_tale(seed).descendant(parts))
+}
+
+test "an opener gives way to another if the sentence has its word" {
+  expect reads(1, "2.3.3.3.2.3.3") == "Presently her road ran down at last to the Grey River."
+  expect reads(1, "1.1.1.2.3.3.1")
+    == "As luck would have it, a shadow fell just where she wanted to look."
+  expect reads(1, "2.1.1.1.3.3.1.3.2")
+    == "A moment later she counted two and a half, and then three."
+}
+
+test "her second thought about a nod reads well after an opener" {
+  expect reads(1, "1.1.3.3.3.2") == "She thought, on the whole, that it was."
+  expect reads(1, "1.1.3.3.3.2.2") == "Then she thought, on the whole, that it was."
+}
