@@ -2,7 +2,23 @@ import ../address { Address, Part }
 import ../helpers { Creature, Person }
 import ../sentence { whole_tale }
 
+fn plain_words(text: Str) -> List<Text> {
+  text.lower_ascii().replace(",", "").replace(".", "").words().map(word => "{word}")
+}
+
+fn expect_opener_to_suit(sentence: Sentence) {
+  told = plain_words(tell(sentence))
+  rest = plain_words(clause(sentence))
+  expect told.last_items(rest.size) == rest
+
+  opener = told[..told.size - rest.size]
+  if opener.any(word => word is "then" | "just" | "last" and rest.has(word)) {
+    panic("this repeats a word of its opener: {tell(sentence)}")
+  }
+}
+
 fn expect_well_told(whole: Sentence) {
+  expect_opener_to_suit(whole)
   told = [tell(whole)] + Part.all.map(part => tell(whole.part(part)))
   expect Set.of(told).size == 4
   for text in told {
@@ -96,6 +112,30 @@ test "the words match the events, in enough tales to meet every helper" {
   var lenders = Set<Text>()
   for seed in 0..8 { check_passages(whole_tale(seed), 7, edit lenders) }
   expect lenders.size == Person.all.size + Creature.all.size
+}
+
+// Follows each different beat within this many levels until it has had its turn at every opener.
+fn check_retellings(sentence: Sentence, levels: Int, edit checked: Set<Text>) {
+  if sentence.event is :beat(_, _) and checked.add(clause(sentence)) {
+    var retold = sentence
+    for _ in 0..=resumptions.size {
+      expect_well_told(retold)
+      (_, second, third) = retold.parts()
+      retold = if second.is_retold { second } else { third }
+    }
+  }
+
+  if levels == 0 { return }
+
+  (first, second, third) = sentence.parts()
+  for part in [first, second, third] { check_retellings(part, levels - 1, edit checked) }
+}
+
+test "no retelling repeats a word of its opener, or reads the same as its whole" {
+  set_time_limit(120s)
+  var checked = Set<Text>()
+  check_retellings(whole_tale(each(1, 2, 17)), 9, edit checked)
+  expect checked.size > 1000
 }
 
 fn reads(seed: Int, number: Str) -> Text {
