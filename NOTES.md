@@ -31,6 +31,9 @@
 ## Other rules that a reader would notice
 - The tale has no bottom. One of the smallest actions opens into itself, told again with a word such
   as "then", and either a setback and its cure before it or a gesture on each side of it.
+- An opener with "then", "just" or "last" never begins a sentence that has that word again. "Then"
+  gives way to "A moment later", "At last" to "Presently", and "Just then" to "As luck would have
+  it". No part reads the same as its whole.
 - Each of the fourteen places where she stops has four setbacks of its own, and a small helper
   whose tool cures at least one. An entrance keeps them when she passes it on her way out.
 - The same hitch with two different tools or owners counts as two setbacks.

@@ -146,9 +146,10 @@ don't cover running out of memory or stack. The rest is only tested:
 
 ### How far the checks on the English reach
 Nothing about the English is proved. It's tested that it names the right helper, tool and place, that
-nobody appears away from home, and that no part reads the same as its whole. An event that's told
-again has to keep its words, and a find has to be in the same place folded and open. The tests also
-have a reader, which goes by the words and not by the tracked facts. It objects if she:
+nobody appears away from home, and that no part reads the same as its whole. An opener's "then",
+"just" or "last" mustn't come again in its sentence, an event that's told again has to keep its
+words, and a find has to be in the same place folded and open. The tests also have a reader, which
+goes by the words and not by the tracked facts. It objects if she:
 - searches anywhere that she can't reach from where her journey last left her;
 - finds something where an earlier search showed that there was nothing;
 - searches the ground or uses her feet while she's aloft, kneeling, lying, crawling or sunk;

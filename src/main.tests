@@ -499,7 +499,7 @@ test "print short keeps print's paragraphs, and the last opened passage" with sc
 
       3.1.3.3  She came over the last hill, and down to the city gate.
         3.1.3.3.1  She squared her shoulders.
-        3.1.3.3.2  At last she came over the last hill, and down to the city gate.
+        3.1.3.3.2  Presently she came over the last hill, and down to the city gate.
         3.1.3.3.3  She tucked a curl behind her ear.
 
       1.3.3.3  She came to a cliff with hinges, which was the giant's door.
@@ -524,7 +524,7 @@ test "print short keeps print's paragraphs, and the last opened passage" with sc
 
       A fog came down, so thick that she could not tell path from pool. She got rid
       of the fog. She hopped from tussock to tussock. She paid no heed to the reeds,
-      which whispered that she should turn back. At last she came over the last
+      which whispered that she should turn back. Presently she came over the last
       hill, and down to the city gate. She roused the city to let her in, and
       pressed on to the throne room. She proved that the crown was the true one, and
       was crowned with it.

@@ -110,7 +110,7 @@ pub fn wording(gesture: Gesture) -> Wording {
     :nod => Wording(
       "she nodded to herself",
       "she wondered if that was how things stood",
-      "on the whole, she thought that it was",
+      "she thought, on the whole, that it was",
       "her chin went down, and came up again",
     )
     :tuck_hair => Wording(

@@ -1,4 +1,5 @@
 // Puts a sentence into words.
+import ../dice { Dice }
 import ../events { Step }
 import ../sentence { Sentence }
 import ./errands
@@ -13,11 +14,17 @@ import ./wording { Wording }
 const heroine = "the miller's daughter"
 
 // These pick up an event again after something has come before it. Each retelling gets a different
-// one from the last, so that no part reads the same as its whole.
+// one from the last, so that no part reads the same as its whole. It moves on by three, so it
+// still differs if either of them gives way to the next.
 const resumptions = ["then", "a moment later", "after that,", "at last", "presently"]
 
 // These bring in a setback.
 const interruptions = ["just then", "as luck would have it,", "at that moment", "of all things,"]
+
+// A sentence mustn't have one of these both in its opener and after it.
+const echoing_words = ["then", "just", "last"]
+
+const word_breaks = ascii_set(" ,")
 
 pub fn tell(sentence: Sentence) -> Text {
   words = clause(sentence)
@@ -28,11 +35,25 @@ pub fn tell(sentence: Sentence) -> Text {
   }
 
   match sentence.event {
-    :step(:meet(:snag(_) | :mishap(_))) => punctuate("{sentence.dice.pick(interruptions)} {words}")
+    :step(:meet(:snag(_) | :mishap(_))) => with_opener(words, interruptions, sentence.dice)
     :step(:meet(:hitch(_, _))) => punctuate("but {words}")
-    _ if sentence.is_retold => punctuate("{sentence.dice.pick(resumptions)} {words}")
+    _ if sentence.is_retold => with_opener(words, resumptions, sentence.dice)
     else => punctuate(words)
   }
+}
+
+// An opener that would be echoed gives way to the next, so two that could be mustn't be neighbors.
+fn with_opener(words: Str, openers: [Str], dice: Dice) -> Text {
+  var turn = dice.turn(openers.size)
+  if echoing_words.any(word => has_word(openers[turn], word) and has_word(words, word)) {
+    turn = (turn + 1) % openers.size
+  }
+
+  punctuate("{openers[turn]} {words}")
+}
+
+fn has_word(text: Str, word: Str) -> Bool {
+  text.contains(word) and text.split_in(word_breaks).has(word)
 }
 
 pub fn punctuate(words: Str) -> Text { "{words[..1].upper_ascii()}{words[1..]}." }

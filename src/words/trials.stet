@@ -185,7 +185,7 @@ pub fn script(trial: Trial, keeper: Keeper) -> Script {
       remedied: Wording(
         "she tipped the boulder down the hill with the crowbar",
         "she worked the tip of the crowbar under the boulder",
-        "she hung from the end of the crowbar until it dipped, and set her back on her feet",
+        "she hung from the end of the crowbar until it dipped and set her back on her feet",
         "the boulder leaned, thought about it, and went bounding down the hill",
       ),
     }
