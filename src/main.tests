@@ -591,3 +591,49 @@ test "it's the crowbar that sets her back on her feet" with scenarios {
       """
   })
 }
+
+test "people hear of the crown that's in her apron" with scenarios {
+  with_tool(() => {
+    expect replies("2.3.3\n3.2.3\n1.1.3.3.3\n") == """
+      2.3.3  She fled with the crown in her apron, and came to the Grey River.
+        2.3.3.1  She bundled the crown into her apron.
+        2.3.3.2  She swung a leg over the banister, shot out of the tower door, and
+                 landed on her feet.
+        2.3.3.3  Her road ran down at last to the Grey River.
+
+      3.2.3  She made her way up through the city, and came to the throne room.
+        3.2.3.1  She stepped in under the arch, and into the high street.
+        3.2.3.2  Word got around of what she was carrying, and people fell in behind
+                 her.
+        3.2.3.3  She walked into the throne room in her muddy boots.
+
+      1.1.3.3.3  She nodded to herself.
+        1.1.3.3.3.1  She wondered if that was how things stood.
+        1.1.3.3.3.2  She thought, on the whole, that it was.
+        1.1.3.3.3.3  Her chin went down, and came up again.
+
+
+      """
+  })
+}
+
+test "she finds the peat-cutter by ear in the fog" with scenarios {
+  with_tool(() => {
+    expect replies("3.1.1\n3.1.2.1.1\n", "--seed 2") == """
+      3.1.1  A fog came down, so thick that she could not tell path from pool.
+        3.1.1.1  A white thread of mist crept out of the reeds.
+        3.1.1.2  She took one step on trust, went in up to the knee, and squelched
+                 out again.
+        3.1.1.3  The fog thickened until she lost sight of her own boots.
+
+      3.1.2.1.1  The peat-cutter had a pair of bellows, but would lend nothing while
+                 one of his boots was at the bottom of a dark hole.
+        3.1.2.1.1.1  She found the peat-cutter by the sound of his hopping.
+        3.1.2.1.1.2  She asked the peat-cutter for the loan of a pair of bellows.
+        3.1.2.1.1.3  The peat-cutter said that he could think of no such thing while
+                     one of his boots was at the bottom of a dark hole.
+
+
+      """
+  })
+}

@@ -154,6 +154,13 @@ test "her apron doesn't come off or get smoothed flat with the crown bundled in 
   expect not carrying.contains("apron")
 }
 
+test "the bundled crown and the fogbound peat-cutter stay unseen when they're told again" {
+  expect passage("3.2.3.2.2")
+    == "Presently word got around of what she was carrying, and people fell in behind her."
+  expect passage("3.1.2.1.1.1.3", seed: 2)
+    == "A moment later she found the peat-cutter by the sound of his hopping."
+}
+
 test "she doesn't plait her hair with her fingers crossed" {
   expect passage("2.1.1.2.3.3.3.2.2").contains("plaited")
   expect not passage("2.1.1.2.3.3.2").contains("hooked one finger over the next")
