@@ -161,6 +161,21 @@ test "the bundled crown and the fogbound peat-cutter stay unseen when they're to
     == "A moment later she found the peat-cutter by the sound of his hopping."
 }
 
+test "nobody sees what's hidden, all through the fog and her way home with the crown" {
+  set_time_limit(120s)
+  (seed, hidden) = each((2, "3.1.2.1"), (2, "3.1.2.2"), (1, "3.1"), (1, "3.2"))
+  _ = read_closely(whole_tale(seed), at(hidden), 7)
+}
+
+test "she sees nothing through the cure of any setback that blinds her" {
+  set_time_limit(120s)
+  whole = whole_tale(each(seeds))
+  cures =
+    search(whole, 7, event => event is :overcome(trouble) and powers.taken_by(trouble) == :see)
+  expect not cures.is_empty()
+  for cure in cures { _ = read_closely(whole, cure, 5) }
+}
+
 test "she doesn't plait her hair with her fingers crossed" {
   expect passage("2.1.1.2.3.3.3.2.2").contains("plaited")
   expect not passage("2.1.1.2.3.3.2").contains("hooked one finger over the next")

@@ -44,7 +44,17 @@ data Plight {
   ends: List<Text>,
   rules_out: List<Text> = [],  // what she can't do
   belies: List<Text> = [],     // what can't be said at all, whoever or whatever does it
+  hides: List<Text> = [],      // the names for a thing that nobody can see
+
+  // She can do these only in a sentence that has one of the excuses.
+  doubts: List<Text> = [],
+  excuses: List<Text> = [],
 }
+
+const seeing: List<Text> = [
+  "looked", "saw", "glanced", "peered", "peeped", "stared", "watched", "noticed", "spied",
+  "spotted", "read", "made out", "glimpsed", "gazed", "admired the", "recognized", "caught sight",
+]
 
 const plights: List<Plight> = [
   Plight {
@@ -84,6 +94,7 @@ const plights: List<Plight> = [
     begins: ["crown in her apron", "crown into her apron"],
     ends: ["held up the crown"],
     belies: ["apron"],
+    hides: ["crown", "was carrying", "she carried", "her bundle", "her prize", "gold"],
   },
   Plight {
     name: "she is queen",
@@ -137,12 +148,25 @@ fn speechless(take begins: List<Text>, take ends: List<Text>) -> Plight {
 }
 
 fn sightless(take begins: List<Text>, take ends: List<Text>) -> Plight {
-  rules_out: List<Text> = [
-    "looked", "saw", "glanced", "peered", "peeped", "stared", "watched", "noticed", "spied",
-    "spotted", "read", "made out", "hunted out", "caught the", "shone", "tacked",
-    "with the tweezers",
-  ]
-  Plight { name: "she can't see", begins, ends, rules_out }
+  by_eye: List<Text> = ["hunted out", "caught the", "shone", "tacked", "with the tweezers"]
+  Plight {
+    name: "she can't see",
+    begins,
+    ends,
+    rules_out: seeing + by_eye,
+    doubts: ["found", "came on", "discovered", "and there was", "and there lay"],
+    excuses: ways_to_find_unseen(),
+  }
+}
+
+// Finding counts as seeing, so new words for it are refused until they're vouched for here.
+fn ways_to_find_unseen() -> List<Text> {
+  felt: List<Text> = ["groped", "stuck all over with burrs"]
+
+  // A sleeper snores, and a gloomy helper sighs.
+  heard: List<Text> = ["heard", "by the sound", "dropped off to sleep", "too gloomy"]
+  provided: List<Text> = ["found a way", "other lodgings"]
+  felt + heard + provided + Creature.all.map(creature => "found {creature.title} a")
 }
 
 fn clumsy(take begins: List<Text>, take ends: List<Text>) -> Plight {
@@ -221,7 +245,10 @@ fn Line.destination(self) -> Int {
 fn Plight.is_ignored_by(self, line: Line) -> Bool {
   end = line.mentions(@ends).min() else (line.words.size - 1)
   so_far = Line { words: line.words[..end + 1] }
-  so_far.has_her_do_any(@rules_out) or so_far.says_any(@belies)
+  so_far.has_her_do_any(@rules_out)
+    or so_far.says_any(@belies)
+    or (so_far.says_any(@hides) and so_far.says_any(seeing))
+    or (so_far.has_her_do_any(@doubts) and not so_far.says_any(@excuses))
 }
 
 // The line's last word on the matter decides.
