@@ -27,6 +27,7 @@
 10. `print short` gives only sentences that `print` gives, in the same words and order, and never
     leaves out a first telling. Rules 2, 3 and 6 hold for what it gives, read by itself.
 11. `print short` opens and folds nothing, and doesn't change which passage was opened last.
+12. Nobody sees what the tale has hidden from them.
 
 ## Other rules that a reader would notice
 - The tale has no bottom. One of the smallest actions opens into itself, told again with a word such
@@ -50,6 +51,9 @@
   her fingers from fine work. Other setbacks, such as a runny nose or a speck in one eye, only annoy.
 - Fine work is sewing, lacing, fastening, plaiting, fiddling and using tweezers. Numb fingers can
   still pick up a bead or use a feather. The fog blinds only her.
+- While she can't see, she finds things only by touch or by ear. That covers burrs on a tool, and a
+  helper who is snoring or sighing.
+- Once the crown is in her apron, nobody sees it until she is in the throne room.
 - She holds any number of things, and never has to put one down in so many words.
 - A gesture or a setback that calls for a power that she has lost doesn't come up until it's back.
 - When she leaves the ground or shuts her eyes, she is down again, or has opened them, by the end of

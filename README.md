@@ -157,12 +157,14 @@ goes by the words and not by the tracked facts. It objects if she:
 - ties up a hand or a foot in the middle of a gesture, where an errand may follow;
 - has dry feet after wetting them, feels pain in numb fingers, is bold while her nerve has failed,
   or is only a miller's daughter once she is queen;
-- has anything happen to her apron while the crown is in it.
+- finds anything while she can't see, except in words that are listed as needing no eyes;
+- has anything happen to her apron while the crown is in it, or has the crown seen there.
 
 It reads each passage both folded and open. It covers the first eight levels of seeds 1, 2 and 17,
 which have every thief and land, and goes four to seven levels into their journeys, three climbs,
-cures of her speech and gifts to creatures, and eight into her crowning. It covers four levels of
-all 180 choices of a thief and a road. In other tales it digs at random, up to 52 levels down.
+cures of her speech and sight, gifts to creatures and way home from the wizard, and eight into her
+crowning. It covers four levels of all 180 choices of a thief and a road. In other tales it digs at
+random, up to 52 levels down.
 It also reads what `print short` gives, for up to eight full levels of those three seeds, and for
 tales that are dug at random.
 

@@ -51,7 +51,7 @@ fn chore(person: Person) -> Chore {
       remedied: "she fastened the boatwright's coat with the button",
     }
     :peat_cutter => Chore {
-      found: "standing on one leg like a heron",
+      found: "by the sound of his hopping",  // She is in the fog.
       complaint: "one of his boots was at the bottom of a dark hole",
       solved: "she got the peat-cutter's boot back",
       remedied: "she lowered the lantern into the hole, and hooked the peat-cutter's boot with it",

@@ -78,7 +78,8 @@ fn leaving(place: Place) -> (Str, Str, Str) {
       "she put her foot on the lowest stair",
       "she went round and round and up, until she lost count",
     )
-    // The crown stays there until the throne room, so no gesture or setback may use the apron.
+    // The crown stays there until the throne room, so nobody may see it on the way, and no gesture
+    // or setback may use the apron.
     :wizards_study => (
       "she fled with the crown in her apron",
       "she bundled the crown into her apron",
@@ -87,7 +88,7 @@ fn leaving(place: Place) -> (Str, Str, Str) {
     :city_gate => (
       "she made her way up through the city",
       "she stepped in under the arch, and into the high street",
-      "people saw what she was carrying, and fell in behind her",
+      "word got around of what she was carrying, and people fell in behind her",
     )
     :throne_room => panic("the tale ends in the throne room")
     :bridge | :far_bank | :doorway | :tunnel | :stair | :high_street =>
