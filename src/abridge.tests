@@ -90,10 +90,10 @@ test "the sentences that stay are the model's at seven levels" {
   expect kept(sentences) == expected_to_stay(sentences)
 }
 
-// The passage's sentences that stay, after seven `more`s with seed 1.
-fn short_passage(number: Str) -> List<Text> {
+// The passage's sentences that stay, after this many `more`s with seed 1.
+fn short_passage(number: Str, depth: Int = 7) -> List<Text> {
   passage = address.parse(number) else panic("that isn't a sentence's number")
-  sentences = level(1, 7)
+  sentences = level(1, depth)
   chosen(sentences, kept(sentences))
     .filter(sentence => sentence.address.first_items(passage.size) == passage)
     .map(tell)
@@ -118,4 +118,23 @@ test "a trifle that's newly found is given up, though that's a repeat" {
     "She found a button among the pebbles.",
     "She made sure that the button would stay put, and left it there.",
   ]
+}
+
+test "she borrows no honey pot without the gargoyle and its cure" {
+  errand = short_passage("2.1.2.2.1").join(" ")
+  expect errand.contains("She persuaded the bumblebee to trust her with a honey pot.")
+  expect errand.contains("A gargoyle took aim")
+    and errand.contains("She gummed the gargoyle's jaws")
+}
+
+test "she is lent the comb that she has paid for" {
+  loan = short_passage("2.1.1.3.1.2.2.1", 9)
+  expect loan.size == 3 and loan[2].contains("the comb")
+}
+
+test "she pulls no pitiful face until she is told to have lost her voice" {
+  set_time_limit(120s)
+  errand = short_passage("1.2.2.1.1.2.3.3", 10).join(" ")
+  (before, some(_)) = errand.cut_text("pitiful face") else panic("she pulled no face")
+  expect before.contains("Her throat began to prickle. She tried a word")
 }
