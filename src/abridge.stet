@@ -38,6 +38,11 @@ pub fn kept(sentences: [Sentence]) -> List<Bool> {
   claim result.size == sentences.size
   claim every at, text in sentences.map(tell) { result[at] or sentences.map(tell)[..at].has(text) }
 
+  // Before each of these, a listener knows just what `facts` says, so nothing is left unexplained.
+  claim every at, sentence in sentences {
+    if result[at] { heard_world(sentences, result, at) == sentence.before }
+  }
+
   // With only these, each has what it needs, and she ends up crowned and owing nothing.
   claim every at, sentence in sentences {
     if result[at] {

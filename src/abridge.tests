@@ -39,12 +39,13 @@ fn chosen(sentences: [Sentence], stays: [Bool]) -> List<Sentence> {
   told
 }
 
-// With only these events, each one has what it needs, and she ends up crowned and owing nothing.
+// With only these events, each one has what it needs and starts where it does in the full tale, and
+// she ends up crowned and owing nothing.
 fn holds_together(told: [Sentence]) -> Bool {
   keeper = told[0].before.keeper
   var world = World.beginning(keeper)
   for sentence in told {
-    if not sentence.event.can_happen(world) { return false }
+    if world != sentence.before or not sentence.event.can_happen(world) { return false }
     if sentence.event is :step(:meet(:hitch(hitch, owner))) | :beat(:meet(:hitch(hitch, owner)), _)
         and world.holds(:tool_of(owner)) != (hitch.delays == :returning) {
       return false

@@ -1,5 +1,7 @@
 // A slow model of which sentences `print short` tells, written from NOTES.md. It finds what a
-// sentence depends on by taking a fact away, and seeing whether it could still happen.
+// sentence depends on by taking a fact away, and seeing whether it could still happen. It finds
+// the errands by the sentences' numbers and facts alone.
+import ./address { Part }
 import ./sentence { Sentence }
 import ./troubles { Remedy, all_remedies }
 import ./words/telling { tell }
@@ -45,6 +47,65 @@ fn Fact.runs(self, sentences: [Sentence], afters: [World]) -> List<List<Int>> {
   runs
 }
 
+fn is_in(sentence: Sentence, passage: [Part]) -> Bool {
+  sentence.address.first_items(passage.size) == passage
+}
+
+// The position just past a passage that begins at `from`.
+fn end_of(passage: [Part], sentences: [Sentence], from: Int) -> Int {
+  var to = from
+  while to < sentences.size and is_in(sentences[to], passage) { to += 1 }
+  to
+}
+
+data Errand { from: Int, to: Int, needed: List<Int> }
+
+// The errand, if a trouble strikes in this passage and the next one puts it right.
+fn errand_from(passage: [Part], sentences: [Sentence], from: Int) -> Errand? {
+  next = copy passage[..passage.size - 1] + [try Part.all.get(Int(try passage.last()) + 1)]
+  middle = end_of(passage, sentences, from)
+  to = end_of(next, sentences, middle)
+  trouble = try sentences[middle].before.troubles
+    .filter_map(faced => faced)
+    .first_where(
+      faced => not sentences[from].before.faces(faced)
+        and not sentences[to - 1].after().faces(faced)
+    )
+
+  var strikes = middle, cures = middle
+  while sentences[strikes].before.faces(trouble) { strikes -= 1 }
+  while sentences[cures].after().faces(trouble) { cures += 1 }
+
+  var gets = cures, gives_up = cures
+  while sentences[gets].before.holds(trouble.remedy()) { gets -= 1 }
+  while sentences[gives_up].after().holds(trouble.remedy()) { gives_up += 1 }
+
+  var needed: List<Int> = [strikes, gets, cures, gives_up]
+  if is_in(sentences[strikes], copy passage + [:first]) {
+    var second = end_of(copy passage + [:first], sentences, from)
+    while sentences[second].event != :beat(:meet(trouble), :second) { second += 1 }
+    needed.push(second)
+  }
+
+  Errand { from, to, needed }
+}
+
+fn errands(sentences: [Sentence]) -> List<Errand> {
+  var found = List<Errand>()
+  for from, sentence in sentences {
+    // These are the passages that begin with this sentence.
+    for depth, part in reverse sentence.address {
+      if errand_from(sentence.address[..depth + 1], sentences, from) is some(errand) {
+        found.push(errand)
+      }
+
+      if part != :first { break }
+    }
+  }
+
+  found
+}
+
 pub fn expected_to_stay(sentences: [Sentence]) -> List<Bool> {
   texts = sentences.map(tell)
   afters = sentences.map(sentence => sentence.after())
@@ -53,7 +114,13 @@ pub fn expected_to_stay(sentences: [Sentence]) -> List<Bool> {
       + Fact.in_hand(remedy).runs(sentences, afters)
   )
 
-  var stays = List.filled_by(texts.size, at => not texts[..at].has(texts[at]))
+  is_first = List.filled_by(texts.size, at => not texts[..at].has(texts[at]))
+  var stays = copy is_first
+  for errand in errands(sentences) {
+    if not is_first[errand.from..errand.to].has(true) { continue }
+    for at in errand.needed { stays[at] = true }
+  }
+
   loop {
     so_far = copy stays
     for run in runs {
