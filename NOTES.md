@@ -1,12 +1,9 @@
 # Notes
 
 ## Open questions about the spec
-- **Should `print short` leave out a repeat even if the tale then contradicts itself?** The ticket
-  makes no exception, but that would break rules 2, 3 and 6. After seven `more`s with seed 1, "At
-  that moment her fingers went numb." (3.1.2.2.2.3.1) is new and its cure is a repeat, so she would
-  go on to do fine work with numb fingers. Tools would be lent again without having come back. Here
-  those rules win, and a repeat stays just where a sentence that's told depends on it. That's 163
-  of that tale's 914 repeats, and none at five levels.
+- **Does rule 12 reopen whether the fog blinds the others too?** Here it doesn't, since it was
+  settled that the fog blinds only her. So a helper may look her up and down, or read her signs, when
+  she can't see her own boots. Otherwise about a dozen sentences would need other words in the fog.
 
 ## Rules that must always hold
 1. Any sentence opens into exactly three, whatever state she's in. They start where it started and
@@ -28,6 +25,8 @@
     leaves out a first telling. Rules 2, 3 and 6 hold for what it gives, read by itself.
 11. `print short` opens and folds nothing, and doesn't change which passage was opened last.
 12. Nobody sees what the tale has hidden from them.
+13. If `print short` tells any of an errand, I hear what went wrong, and how she got, used and gave
+    up the remedy.
 
 ## Other rules that a reader would notice
 - The tale has no bottom. One of the smallest actions opens into itself, told again with a word such
@@ -77,11 +76,13 @@
   sentence that shows in its place. It opens nothing, and leaves the last opened passage as it was.
 - For `print short`, a repeat has exactly the words of an earlier sentence that shows, opener and
   all. Each `print short` starts afresh.
-- A repeat is left out unless what's told depends on it. If any of a trouble is told, from where it
-  strikes to its cure, so are those two sentences. If she is told to get, use or give up a tool or a
-  trifle, or a hitch holds up its return, so are the sentences where she gets it and gives it up. A
-  repeated gesture always goes, and so does an errand that's all repeats. A sentence that takes her
-  or the crown somewhere new always stays.
+- An errand is a passage in which a trouble strikes, together with the next one, which puts it right.
+  Prices and hitches are troubles too. If an errand has a first telling, even within a smaller
+  errand, `print short` also tells the sentences where, by `facts`, its trouble strikes, she gets
+  the remedy, she cures the trouble, and she gives the remedy up, even if that's a trifle.
+- If that trouble strikes in the first of three parts, the second is told too, or its retelling if
+  it's open. A sentence that takes her or the crown somewhere new always stays. Every other repeat
+  goes, including repeated gestures and errands that are all repeats.
 - `print short` breaks paragraphs where `print` does, and wraps what's left of each. One with nothing
   left goes, along with its blank line. Nothing marks a gap.
 - People, and each place's own small helper, stay where they live. Other small creatures turn up

@@ -43,10 +43,10 @@ Commands can come from a pipe too. This ends with the tale in 81 sentences:
 
     printf 'more\nmore\nmore\nmore\nprint\n' | tmp/main
 
-`print short` leaves out a sentence that has exactly the words of an earlier one. A repeat stays if
-the tale would contradict itself without it, such as the cure of a setback that came in new words,
-or the return of a tool that she was just lent. Seven levels with seed 1 go from 2,187 sentences to
-1,436, of which 163 are such repeats.
+`print short` leaves out a sentence that has exactly the words of an earlier one. But it never tells
+half an *errand*, which is a passage where a trouble strikes, together with the next, which puts it
+right. If any of an errand is new, you also hear what went wrong, and how she got, used and gave up
+the remedy. Seven levels with seed 1 go from 2,187 sentences to 1,468, of which 196 are such repeats.
 
 ## How large a tale can get
 No tale is refused for its size, so the program stops if memory or the stack runs out. These figures
@@ -121,10 +121,12 @@ These are proved of the loans that are found for the whole tale, however it's op
 
 These are proved of `print short`:
 - Of the sentences that show, it chooses every first telling, and no repeated gesture.
-- With only those that it chooses, the tracked facts that each one needs are true when it's reached,
-  and she ends up crowned, with nothing on loan and nothing left to put right. That doesn't keep an
-  errand whole. She may pay for a tool and never be lent it, praise one that she never used, or
-  throw away "what was left" of a trifle that she has only just found.
+- With only those that it chooses, the tracked facts before each one are exactly what they are in
+  the full tale, and she ends up crowned, with nothing on loan and nothing left to put right. So if
+  a sentence is told while she has a trouble or a remedy, you also hear that come and go.
+- A sentence that changes the facts, or is the second part of a trouble that strikes in its first,
+  goes only along with the whole of an errand that was found around it. That the errands found are
+  just the ones described above is only tested.
 - It opens and folds nothing, and doesn't change which passage was opened last.
 
 The proofs start from a command that has been understood, and stop at the list of sentences. They
@@ -134,9 +136,10 @@ don't cover running out of memory or stack. The rest is only tested:
   in all 180 plots and in random tales, and that seven have 1,000 with seeds 1, 2 and 17.
 - Which loans belong to a passage, and what `loans` prints. The model below reads them from the
   words of `facts`.
-- That `print short` leaves out every other repeat that nothing depends on, which is compared with a
-  slow model, and that a hitch holds up a return only while she has the tool. Also that it prints
-  what it chose in the words, order and paragraphs of `print`.
+- Where each errand begins and ends, and that `print short` leaves out every other repeat. Both are
+  compared with a slow model, which goes by the sentences' numbers and facts. Also that a hitch holds
+  up a return only while she has the tool, and that `print short` prints what it chose in the words,
+  order and paragraphs of `print`.
 - That no tool changes hands while its price is unpaid or a hitch is holding it up, even in the
   middle of another errand.
 - How a line is understood, which passage was opened last, what each command prints, and the page
@@ -185,7 +188,7 @@ Other details, such as how much she has in her hands, aren't checked at all.
   src/luck.stet decides which kind strikes.
 - src/ledger.stet finds the loans that show.
 - src/abridge.stet chooses the sentences for `print short`, and src/abridge_proofs.stet shows why
-  they hold together.
+  they hold together. src/errand.stet finds the errands.
 - src/tale.stet and src/shape.stet keep what's open, and src/shape_rules.stet states the rules on
   opening and folding.
 - src/borrowing.stet states the rule on loans, src/recovery.stet the rule on lost powers, and

@@ -1,9 +1,9 @@
-// Which sentences `print short` tells: each first telling, and the repeats that those depend on.
+// Which sentences `print short` tells: each first telling, and each turning point that isn't in an
+// errand that's all repeats.
 part abridge_proofs
 
-import ./events { Event }
+import ./errand { Errand, are_nested }
 import ./sentence { Sentence }
-import ./troubles { Remedy, remedy_count }
 import ./words/telling { tell }
 import ./world { World }
 
@@ -31,9 +31,23 @@ spec fn heard_world(sentences: [Sentence], stays: [Bool], count: Int) -> World {
   if stays[count - 1] { sentences[count - 1].event.after(before) } else { before }
 }
 
+spec fn is_left_out(errand: Errand, stays: [Bool]) -> Bool {
+  every at in 0..stays.size { not (errand.has(at) and stays[at]) }
+}
+
+spec fn skips_only_errands(sentences: [Sentence], errands: [Errand], stays: [Bool]) -> Bool {
+  stays.size == sentences.size and every at, sentence in sentences {
+    if is_turning_point(sentence) and not stays[at] {
+      any errand in errands { errand.has(at) and is_left_out(errand, stays) }
+    }
+  }
+}
+
 // Says of each sentence whether it stays.
-pub fn kept(sentences: [Sentence]) -> List<Bool> {
+pub fn kept(sentences: [Sentence], errands: [Errand]) -> List<Bool> {
   proved require is_whole_tale(sentences)
+  proved require are_nested(errands)
+    and every errand in errands { errand.changes_nothing(sentences) }
 
   claim result.size == sentences.size
   claim every at, text in sentences.map(tell) { result[at] or sentences.map(tell)[..at].has(text) }
@@ -52,6 +66,9 @@ pub fn kept(sentences: [Sentence]) -> List<Bool> {
 
   claim heard_world(sentences, result, sentences.size) == World.ending(sentences[0].before.keeper)
 
+  // A turning point goes only along with the whole of an errand that it's in.
+  claim skips_only_errands(sentences, errands, result)
+
   // A repeated gesture always goes.
   claim every at, sentence in sentences {
     if result[at] and sentence.event is :step(:pause(_)) | :beat(:pause(_), _) {
@@ -60,20 +77,24 @@ pub fn kept(sentences: [Sentence]) -> List<Bool> {
   }
 
   is_first = first_tellings(sentences.map(tell))
-  var stays = List.filled_by(sentences.size, at => is_first[at] or moves_on(sentences[at]))
+  var stays = List.filled_by(sentences.size, at => is_first[at] or is_turning_point(sentences[at]))
+  for done, errand in errands {
+    invariant every at, sentence in sentences {
+      if is_first[at] or not is_turning_point(sentence) { stays[at] == is_first[at] }
+    }
 
-  // Troubles go first, since a cure that stays needs its remedy in hand.
-  keep_both_ends(edit stays, sentences, :facing)
-  spec cured = stays
-  keep_both_ends(edit stays, sentences, :holding)
-  proof troubles_keep_their_ends(sentences, cured, stays)
-  prove every at, sentence in sentences {
-    if stays[at] { sentence.event.can_happen(heard_world(sentences, stays, at)) }
-  } by {
-    has_what_it_needs(sentences, stays, at)
+    invariant skips_only_errands(sentences, errands[..done], stays)
+
+    if not is_first[errand.from..errand.to].has(true) { stays[errand.from..errand.to].fill(false) }
   }
 
-  proof ends_crowned(sentences, stays)
+  prove every at, sentence in sentences {
+    if stays[at] { heard_world(sentences, stays, at) == sentence.before }
+  } by {
+    what_is_heard(sentences, errands, stays, at)
+  }
+
+  proof what_is_heard(sentences, errands, stays, sentences.size)
   stays
 }
 
@@ -91,77 +112,8 @@ fn first_tellings(texts: [Text]) -> List<Bool> {
   is_first
 }
 
-// She or the crown is somewhere new, which all that follows depends on.
-fn moves_on(sentence: Sentence) -> Bool {
-  after = sentence.after()
-  after.place != sentence.before.place or after.crown != sentence.before.crown
-}
-
-// A stretch of the tale in which she faces the trouble that a remedy is for, or holds that remedy.
-type Spell = facing | holding
-
-// A remedy's index in a World.
-type Slot = Int where 0 <= it < remedy_count
-
-fn Spell.is_running(self, slot: Slot, world: World) -> Bool {
-  match self {
-    :facing => world.troubles[slot] is not none
-    :holding => world.in_hand[slot]
-  }
-}
-
-// The remedy whose spell the event may begin, end or rely on.
-fn Spell.slot_in(self, event: Event) -> Slot? {
-  remedy = try match self {
-    :facing => troubling(event)
-    :holding => handled(event)
-  }
-
-  remedy.index()
-}
-
-fn troubling(event: Event) -> Remedy? {
-  :overcome(trouble)
-    | :step(:meet(trouble) | :remedy(trouble))
-    | :beat(:meet(trouble) | :remedy(trouble), _) = event else return none
-  trouble.remedy()
-}
-
-fn handled(event: Event) -> Remedy? {
-  if event is :borrow(owner) { return :tool_of(owner) }
-
-  :step(step) | :beat(step, _) = event else return none
-  match step {
-    :take_loan(owner) | :give_back(owner) | :meet(:hitch(_, owner)) => :tool_of(owner)
-    :find(trifle) | :part_with(trifle, _) => :trifle(trifle)
-    :remedy(trouble) => trouble.remedy()
-    :meet(_) | :reach(_) | :pause(_) => none
-  }
-}
-
-// If any sentence of a spell stays, then so do the ones that begin and end it.
-fn keep_both_ends(edit stays: List<Bool>, sentences: [Sentence], spell: Spell) {
-  proved require stays.size == sentences.size and follow_on(sentences)
-
-  claim spell.adds_only_ends(sentences, old stays, stays)
-  claim spell.has_both_ends(sentences, stays, sentences.size)
-
-  var beginnings = [0; remedy_count]
-  for at, sentence in sentences {
-    invariant spell.has_both_ends(sentences, stays, at)
-    invariant every slot: Slot {
-      if spell.is_running(slot, full_world(sentences, at)) {
-        beginnings[slot] == spell.beginning(slot, sentences, at)
-      }
-    }
-
-    proof changes_only_its_slot(spell, sentence)
-    slot = spell.slot_in(sentence.event) else continue
-    if not spell.is_running(slot, sentence.before) { beginnings[slot] = at }
-    beginning = beginnings[slot]
-    spec before = stays
-    if stays[at] { stays[beginning] = true }
-    if stays[beginning] and not spell.is_running(slot, sentence.after()) { stays[at] = true }
-    proof one_more(spell, sentences, before, stays, at, slot)
-  }
+// The sentence changes what's true, or says what a sudden trouble is, as its first beat only hints.
+fn is_turning_point(sentence: Sentence) -> Bool {
+  sentence.after() != sentence.before
+    or (sentence.event is :beat(:meet(trouble), :second) and trouble.is_sudden())
 }

@@ -2,21 +2,22 @@
 import random
 import ./abridge_model { expected_to_stay }
 import ./address { Part }
+import ./errand { errands_in }
 import ./sentence { whole_tale }
 import ./tale { Tale }
 import ./words/reader { read_through }
 
-fn level(seed: Int, depth: Int) -> List<Sentence> {
+fn level(seed: Int, depth: Int) -> Tale {
   var tale = Tale.new(seed)
   for _ in 0..depth { tale.deepen([]) }
-  tale.sentences()
+  tale
 }
 
 // Each `more` can triple a passage, so one that's longer than this gets no more.
 const longest_passage = 100
 
 // A tale with a few passages, at any depth, opened widely enough to repeat each other.
-fn dug_at_random(seed: Int) -> List<Sentence> {
+fn dug_at_random(seed: Int) -> Tale {
   // Errands nest in the middle part.
   parts = [Part.first, :second, :second, :third]
   var rng = random.new(seed), tale = Tale.new(seed)
@@ -27,10 +28,12 @@ fn dug_at_random(seed: Int) -> List<Sentence> {
     }
   }
 
-  tale.sentences()
+  tale
 }
 
-fn chosen(sentences: [Sentence], stays: [Bool]) -> List<Sentence> {
+fn chosen(tale: Tale) -> List<Sentence> {
+  sentences = tale.sentences()
+  stays = kept(sentences, errands_in(tale))
   var told = List<Sentence>()
   for at, sentence in sentences {
     if stays[at] { told.push(sentence) }
@@ -57,8 +60,8 @@ fn holds_together(told: [Sentence]) -> Bool {
   world == World.ending(keeper)
 }
 
-fn expect_sense(sentences: [Sentence]) {
-  told = chosen(sentences, kept(sentences))
+fn expect_sense(tale: Tale) {
+  told = chosen(tale)
   expect holds_together(told)
   read_through(told)
 }
@@ -76,32 +79,36 @@ test "the short tale holds together, however unevenly it's opened" (seed: Int) {
 test "the short tale holds together after an act that's still folded" {
   var tale = Tale.new(28)
   for _ in 0..6 { tale.deepen([:second, :first]) }
-  expect_sense(tale.sentences())
+  expect_sense(tale)
+}
+
+fn expect_as_modeled(tale: Tale) {
+  sentences = tale.sentences()
+  expect kept(sentences, errands_in(tale)) == expected_to_stay(sentences)
 }
 
 test "the sentences that stay are the model's, however unevenly the tale is opened" (seed: Int) {
   set_time_limit(120s)
-  sentences = dug_at_random(seed)
-  expect kept(sentences) == expected_to_stay(sentences)
+  expect_as_modeled(dug_at_random(seed))
 }
 
 test "the sentences that stay are the model's at seven levels" {
   set_time_limit(120s)
-  sentences = level(each(1, 2, 17), 7)
-  expect kept(sentences) == expected_to_stay(sentences)
+  expect_as_modeled(level(each(1, 2, 17), 7))
 }
 
 // The passage's sentences that stay, after this many `more`s with seed 1.
 fn short_passage(number: Str, depth: Int = 7) -> List<Text> {
   passage = address.parse(number) else panic("that isn't a sentence's number")
-  sentences = level(1, depth)
-  chosen(sentences, kept(sentences))
+  chosen(level(1, depth))
     .filter(sentence => sentence.address.first_items(passage.size) == passage)
     .map(tell)
 }
 
+test "seven levels come to about 1,470 sentences" { expect chosen(level(1, 7)).size == 1468 }
+
 test "she counts to three just once in seven levels" {
-  expect level(1, 7).count(sentence => tell(sentence) == "She counted to three.") == 25
+  expect level(1, 7).sentences().count(sentence => tell(sentence) == "She counted to three.") == 25
   expect short_passage("0").count(text => text == "She counted to three.") == 1
 }
 
@@ -114,9 +121,10 @@ test "a setback and its cure both go if both are repeats" {
   expect short_passage("3.1.2.1.3.1") == ["Then the boatwright gave the mallet a fond look."]
 }
 
-test "a trifle that's newly found is given up, though that's a repeat" {
+test "a trifle that's newly found is used and given up, though those are repeats" {
   expect short_passage("3.1.2.2.1.2") == [
     "She found a button among the pebbles.",
+    "She did up her cuff with the new button.",
     "She made sure that the button would stay put, and left it there.",
   ]
 }

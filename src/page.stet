@@ -2,8 +2,10 @@
 import unicode/wrapping
 import ./abridge
 import ./address { Part }
+import ./errand { errands_in }
 import ./helpers { Helper }
 import ./sentence { Sentence }
+import ./tale { Tale }
 import ./words/facts { facts, tool_name }
 import ./words/telling { punctuate, tell }
 
@@ -50,10 +52,9 @@ pub fn loan(owner: Helper, from: [Part], to: [Part]) -> List<Text> {
 
 pub fn prose(sentences: [Sentence]) -> List<Text> { paragraphs(sentences, _ => true) }
 
-pub fn short_prose(sentences: [Sentence]) -> List<Text> {
-  proved require abridge.is_whole_tale(sentences)
-
-  kept = abridge.kept(sentences)
+pub fn short_prose(tale: Tale) -> List<Text> {
+  sentences = tale.sentences()
+  kept = abridge.kept(sentences, errands_in(tale))
   paragraphs(sentences, at => kept[at])
 }
 

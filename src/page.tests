@@ -27,7 +27,7 @@ test "short prose is what's left of each of prose's paragraphs, and an empty one
   var tale = Tale.new(each(1, 2, 17))
   for _ in 0..8 { tale.deepen([]) }
   sentences = tale.sentences()
-  kept = abridge.kept(sentences)
+  kept = abridge.kept(sentences, errands_in(tale))
 
   var expected = List<Text>(), at = 0, emptied = 0
   for paragraph in split_paragraphs(prose(sentences)) {
@@ -43,7 +43,7 @@ test "short prose is what's left of each of prose's paragraphs, and an empty one
   }
 
   expect emptied > 0
-  expect short_prose(sentences) + [""] == expected
+  expect short_prose(tale) + [""] == expected
 }
 
 test "a gap at the end of the tale leaves no blank line" {

@@ -44,7 +44,7 @@ pub fn Session.reply(edit self, line: Str) -> List<Text>? {
     :loans(address) => @loans(address)
     :list => page.list(@tale.sentences())
     :print => page.prose(@tale.sentences())
-    :print_short => page.short_prose(@tale.sentences())
+    :print_short => page.short_prose(@tale)
     :help => commands.help.lines().map(row => "{row}")
     :nothing => List<Text>()
     :quit => none

@@ -5,7 +5,7 @@ import ./shape { Shape, inside, none_is_left_out }
 import ./world { World }
 
 // Only the shape changes. The sentences are worked out afresh whenever they're read.
-pub type Tale { whole: Sentence, pub readonly shape: Shape }
+pub type Tale { pub readonly whole: Sentence, pub readonly shape: Shape }
   claim @whole.address.is_empty()
   claim @whole.before == World.beginning(@whole.before.keeper)
   claim @whole.after() == World.ending(@whole.before.keeper)
