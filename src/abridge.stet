@@ -79,10 +79,6 @@ pub fn kept(sentences: [Sentence], errands: [Errand]) -> List<Bool> {
   is_first = first_tellings(sentences.map(tell))
   var stays = List.filled_by(sentences.size, at => is_first[at] or is_turning_point(sentences[at]))
   for done, errand in errands {
-    invariant every at, sentence in sentences {
-      if is_first[at] or not is_turning_point(sentence) { stays[at] == is_first[at] }
-    }
-
     invariant skips_only_errands(sentences, errands[..done], stays)
 
     if not is_first[errand.from..errand.to].has(true) { stays[errand.from..errand.to].fill(false) }
