@@ -1,6 +1,9 @@
 # Notes
 
 ## Open questions about the spec
+- **Is "At last she came over the last hill" one of the clashes?** One case in examples.jsonl still
+  has it (3.1.3.3.2 with seed 2), but an opener with "last" should never begin a sentence that has
+  that word again. Here that rule wins, so the sentence begins "Presently", unlike that case.
 - **Does rule 12 reopen whether the fog blinds the others too?** Here it doesn't, since it was
   settled that the fog blinds only her. So a helper may look her up and down, or read her signs, when
   she can't see her own boots. Otherwise about a dozen sentences would need other words in the fog.

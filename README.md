@@ -55,15 +55,15 @@ are rough:
 | Tale | Command | Time | Memory |
 |-|-|-|-|
 | Eleven full levels, or 177,147 sentences | piping in the 59,049 numbers, and folding each | 1 s | 30 MB |
-| Twelve full levels, or 531,441 sentences | `more` twelve times | 1 s | 310 MB |
+| Twelve full levels, or 531,441 sentences | `more` twelve times | 1 s | 290 MB |
 | Fifteen full levels, or 14 million sentences | `more` fifteen times, and `loans` | 40 s | 8 GB |
 | One sentence open 30,000 levels down | `print`, `print short` or `loans` | up to 4 s | 3 GB |
 | One sentence open 100,000 levels down | opening and folding it | 1 s | 30 MB |
-| One sentence open 400,000 levels down | opening it | 6 s | 100 MB |
+| One sentence open 400,000 levels down | opening it | 6 s | 60 MB |
 
 Each `more` triples the memory. What `list`, `print` and `loans` need grows with the square of the
 deepest open level, even for `loans` on one small passage, so at 100,000 levels it would be over
-30 GB. Opening a sentence a million levels down overflows the stack. `print short` takes about the
+30 GB. Opening a sentence two million levels down overflows the stack. `print short` takes about the
 same time and memory as `print`.
 
 ## What's proved, and what's tested
