@@ -110,8 +110,6 @@ These are proved of opening and folding:
   `more` goes by what shows at the time.
 - Folding a passage brings back its own sentence, and every sentence outside it stays. Opening a
   sentence that shows and then folding it gives the tale that you had.
-- Marking a passage as open or folded takes a fixed number of steps for each digit of its number,
-  however much else is open. That the whole command is quick is only tested.
 
 These are proved of the loans that are found for the whole tale, however it's opened:
 - They agree with what's tracked for `facts`. Each runs from a sentence that leaves her holding a
@@ -134,6 +132,7 @@ don't cover running out of memory or stack. The rest is only tested:
 - That sentences open into helpers, tools and setbacks. The proofs would allow nothing but gestures.
 - That five levels have two or more of each stop's own setbacks and 220 or more different sentences,
   in all 180 plots and in random tales, and that seven have 1,000 with seeds 1, 2 and 17.
+- That opening or folding one sentence stays quick, with half a million showing elsewhere.
 - Which loans belong to a passage, and what `loans` prints. The model below reads them from the
   words of `facts`.
 - Where each errand begins and ends, and that `print short` leaves out every other repeat. Both are

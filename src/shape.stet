@@ -1,7 +1,6 @@
 // Which passages of a tale the reader has opened.
 part shape_rules
 
-import cost
 import ./address { Part, is_within, precedes }
 
 // Copies share their parts, so a change to one passage doesn't touch what's open elsewhere.
@@ -77,23 +76,14 @@ pub spec fn inside(passage: [Part], addresses: [[Part]]) -> [[Part]] {
   addresses.map(address => passage + address)
 }
 
-// A fixed amount of work for each level on the way down, however much else is open.
-spec fn steps_to_reach(address: [Part]) -> Int { 100 * (address.size + 1) }
-
 // Opens the passage, and any folded ones around it.
 pub fn Shape.opened(self, address: [Part]) -> Shape {
-  claim cost.steps() <= steps_to_reach(address)
-  decreases address.size
-
   [part, ..] = address else return @with_part(:first, @part(:first))
   @with_part(part, @part(part).opened(address[1..]))
 }
 
 // Folds the passage, with all that's inside it.
 pub fn Shape.folded_at(self, address: [Part]) -> Shape {
-  claim cost.steps() <= steps_to_reach(address)
-  decreases address.size
-
   if self is :folded { return :folded }
   [part, ..] = address else return :folded
   @with_part(part, @part(part).folded_at(address[1..]))

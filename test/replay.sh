@@ -13,3 +13,12 @@ done
 # Each of the 59,049 is shown when it's opened and when it's folded, and its three parts once.
 [ "$(grep -cE '^([123]\.){9}[123]  ' out)" = 118098 ]
 [ "$(grep -cE '^  ([123]\.){10}[123]  ' out)" = 177147 ]
+
+# Nor do these commands on one sentence slow down with half a million showing elsewhere. If any of
+# them went through the rest of the tale, this would take many minutes.
+{
+  yes more | head -n 12
+  awk '{ print "fold " $0; print "facts " $0; print $0; print "more " $0 }' numbers
+  echo 'fold 0'
+} | timeout 60 "$PROGRAM" | tail -n 2 > out
+[ "$(cat out)" = "0  The miller's daughter got the crown." ]
