@@ -48,6 +48,22 @@ half an *errand*, which is a passage where a trouble strikes, together with the 
 right. If any of an errand is new, you also hear what went wrong, and how she got, used and gave up
 the remedy. Seven levels with seed 1 go from 2,187 sentences to 1,468, of which 196 are such repeats.
 
+## The words that the notes and the code use
+Behind each sentence is an *event*, which needs and changes a few *facts*: where she is, who has the
+crown, what she has yet to put right, and what she has borrowed or found.
+
+- A *trouble* is anything that she has to put right. It's one of the plot's nine great *trials*, the
+  *price* that a helper asks for a loan, or a small *setback*.
+- There are three kinds of setback. A *snag*, such as hiccups, can strike anywhere. A *mishap*, such
+  as a split flour sack at the mill, belongs to one place. A *hitch* holds up a loan or its return.
+- A trouble's *remedy* is a helper's tool, or else a *trifle*, which is a thing that belongs to
+  nobody, such as a button.
+- A *cure* is the passage in which she gets the remedy, uses it and gives it up. An *errand* is the
+  passage in which a trouble strikes, together with its cure.
+- A *gesture* is an action that changes nothing, such as a nod.
+- A *repeat* is a sentence with exactly the words of an earlier one, and any other is a *first
+  telling*.
+
 ## How large a tale can get
 No tale is refused for its size, so the program stops if memory or the stack runs out. These figures
 are rough:
@@ -67,12 +83,6 @@ deepest open level, even for `loans` on one small passage, so at 100,000 levels 
 same time and memory as `print`.
 
 ## What's proved, and what's tested
-Behind each sentence is an event, which needs and changes a few facts: where she is, who has the
-crown, what she has yet to put right, and what she has borrowed or found. A *trouble* is anything
-that she has to put right: one of the plot's nine great obstacles, or a smaller *setback*. A *hitch*
-is a setback that holds up a loan or its return. A *trifle* is a thing that she finds, such as a
-button, and a *gesture* is an action that changes nothing, such as a nod.
-
 These are proved of the events, for every seed and at any depth:
 - Any sentence opens. Its three parts start where it started, follow on from each other, and end
   where it ended.
