@@ -98,24 +98,24 @@ fn Model.tools_after(self, number: Str) -> List<Text> {
 }
 
 // A tool, and the numbers of all the sentences that its loan runs through.
-data Spell { tool: Text, numbers: List<Text>, is_over: Bool = false }
+data Loan { tool: Text, numbers: List<Text>, is_over: Bool = false }
 
-fn Model.spells(self) -> List<Spell> {
-  var spells = List<Spell>()
+fn Model.all_loans(self) -> List<Loan> {
+  var loans = List<Loan>()
   for number in @showing("") {
     var tools = @tools_after(number)
-    for edit spell in spells {
-      if spell.is_over { continue }
-      spell.numbers.push(number)
-      spell.is_over = not tools.has(spell.tool)
-      tools.retain(tool => tool != spell.tool)
+    for edit loan in loans {
+      if loan.is_over { continue }
+      loan.numbers.push(number)
+      loan.is_over = not tools.has(loan.tool)
+      tools.retain(tool => tool != loan.tool)
     }
 
-    for tool in tools { spells.push(Spell { tool, numbers: [number] }) }
+    for tool in tools { loans.push(Loan { tool, numbers: [number] }) }
   }
 
-  expect spells.all(spell => spell.is_over)
-  spells
+  expect loans.all(loan => loan.is_over)
+  loans
 }
 
 fn Model.loans(self, passage: Str) -> List<Text> {
@@ -126,7 +126,7 @@ fn Model.loans(self, passage: Str) -> List<Text> {
   }
 
   var lines = List<Text>()
-  for Spell { tool, numbers, .. } in @spells() {
+  for Loan { tool, numbers, .. } in @all_loans() {
     if not numbers.any(number => number.starts_with(passage)) { continue }
     back = written(numbers[numbers.size - 1])
     lines += laid_out("{written(numbers[0])}  ", "The {tool}, back in {back}.")
@@ -251,7 +251,7 @@ test "loans are the model's at each level on the way down into nested errands" (
   set_time_limit(120s)
   var rng = random.new(seed), session = Session.new(seed), model = Model { seed }
 
-  // An errand is a middle part. The numbers grow long enough to need a line to themselves.
+  // A cure is a middle part. The numbers grow long enough to need a line to themselves.
   for depth in 1..=18 {
     part: Part = if depth >= 3 and depth % 2 == 1 { :second } else { Part.all[rng.below(3)] }
     take_turn(edit session, edit model, :aim(:open, :dotted([part])))

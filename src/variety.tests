@@ -1,4 +1,4 @@
-// How much the tale repeats itself, at the depths where most readers stop.
+// How varied the tale is, at the depths where most readers stop.
 import ./events { Event }
 import ./places { Keeper, Place }
 import ./sentence { Sentence, whole_tale }
@@ -55,7 +55,9 @@ fn expect_five_varied_levels(seed: Int) {
   }
 }
 
-test "five levels repeat no setback and few sentences, and show each place's own" (seed: Int) {
+test "five levels have no setback twice, few sentences alike, and each place's own mishaps" (
+  seed: Int,
+) {
   expect_five_varied_levels(seed)
 }
 

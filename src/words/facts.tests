@@ -4,7 +4,7 @@ import ../helpers { Creature, Person }
 import ../places { Keeper, Place }
 import ../troubles { Trifle }
 import ../world { Crown }
-import ./errands
+import ./trouble_scripts { script_for }
 
 type Fact =
   | is_at(Place)
@@ -240,7 +240,7 @@ test "facts call each trial, snag and mishap what the tale calls it" {
       else => continue
     }
 
-    arises = errands.script(trouble, World.beginning(:giant), Dice.new(0)).arises
+    arises = script_for(trouble, World.beginning(:giant), Dice.new(0)).arises
     expect "{arises.whole} {arises.beats.join(" ")}".contains(word)
   }
 }
@@ -256,7 +256,7 @@ fn remedy_word(remedy: Remedy) -> Str {
 // The proofs take a trouble's remedy from the same table as the code does.
 test "the tale cures each trouble with the thing that facts say she has" {
   for trouble in all_troubles() {
-    remedied = errands.script(trouble, World.beginning(:giant), Dice.new(0)).remedied
+    remedied = script_for(trouble, World.beginning(:giant), Dice.new(0)).remedied
     expect remedied.whole.contains(" {remedy_word(trouble.remedy())}")
     expect remedied.beats.join(" ").contains(" {remedy_word(trouble.remedy())}")
   }

@@ -8,7 +8,7 @@ import ./telling { tell }
 // All that can be said of it, whichever way the dice fall.
 fn clauses(mishap: Mishap) -> List<Text> {
   List.filled_by(4, count => script(mishap, Dice.new(u64(count)))).flat_map(told => {
-    var said: List<Text> = [told.arises.whole, told.solved, told.remedied.whole]
+    var said: List<Text> = [told.arises.whole, told.cured, told.remedied.whole]
     said.extend(told.arises.beats)
     said.extend(told.remedied.beats)
     said
@@ -44,8 +44,8 @@ table changing(place: Place) -> Str {
 
 test "a mishap suits any moment, as it names nothing there that the plot changes" {
   for mishap in Mishap.all {
-    Setback { arises, cause, effect, solved, remedied } = words(mishap)
-    told = " {arises} {cause} {effect} {solved} {remedied} ".replace(",", "")
+    Setback { arises, cause, effect, cured, remedied } = words(mishap)
+    told = " {arises} {cause} {effect} {cured} {remedied} ".replace(",", "")
     expect changing(mishap.place).words().filter(word => told.contains(" {word} ")) == []
     expect not told.contains("the crown") and not told.contains("apron")
   }

@@ -5,7 +5,7 @@ import ./wording { Wording }
 
 pub data Script {
   arises: Wording,
-  solved: Text,       // the whole errand, from getting the remedy to being done with it
+  cured: Text,        // the whole cure, from getting the remedy to being done with it
   remedied: Wording,  // just the use of the remedy
 }
 

@@ -2,13 +2,13 @@
 import ../dice { Dice }
 import ../events { Step }
 import ../sentence { Sentence }
-import ./errands
 import ./loans
 import ./milestones
 import ./pauses
 import ./plot
 import ./trials
 import ./trifles
+import ./trouble_scripts { script_for }
 import ./wording { Wording }
 
 const heroine = "the miller's daughter"
@@ -66,7 +66,7 @@ fn clause(sentence: Sentence) -> Text {
     :win_crown(_) => plot.win_crown(keeper)
     :bring_crown_home(route) => plot.bring_crown_home(route)
     :chapter(trial, milestone) => trials.chapter(trial, milestone, keeper, sentence.wording)
-    :overcome(trouble) => errands.script(trouble, sentence.before, sentence.wording).solved
+    :overcome(trouble) => script_for(trouble, sentence.before, sentence.wording).cured
     :borrow(helper) => loans.borrow(helper, sentence.before, sentence.wording)
     :step(step) => step_wording(step, sentence).whole
     :beat(step, beat) => step_wording(step, sentence).beats[Int(beat)]
@@ -76,8 +76,8 @@ fn clause(sentence: Sentence) -> Text {
 fn step_wording(step: Step, sentence: Sentence) -> Wording {
   match step {
     :reach(milestone) => milestones.wording(milestone, sentence.before.keeper)
-    :meet(trouble) => errands.script(trouble, sentence.before, sentence.wording).arises
-    :remedy(trouble) => errands.script(trouble, sentence.before, sentence.wording).remedied
+    :meet(trouble) => script_for(trouble, sentence.before, sentence.wording).arises
+    :remedy(trouble) => script_for(trouble, sentence.before, sentence.wording).remedied
     :take_loan(helper) => loans.lend(helper, sentence.before, sentence.wording)
     :give_back(helper) => loans.give_back(helper, sentence.before, sentence.wording)
     :find(trifle) => trifles.find(trifle, sentence.before, sentence.wording)

@@ -13,7 +13,7 @@ fn expect_opener_to_suit(sentence: Sentence) {
 
   opener = told[..told.size - rest.size]
   if opener.any(word => word is "then" | "just" | "last" and rest.has(word)) {
-    panic("this repeats a word of its opener: {tell(sentence)}")
+    panic("this echoes a word of its opener: {tell(sentence)}")
   }
 }
 
@@ -131,7 +131,7 @@ fn check_retellings(sentence: Sentence, levels: Int, edit checked: Set<Text>) {
   for part in [first, second, third] { check_retellings(part, levels - 1, edit checked) }
 }
 
-test "no retelling repeats a word of its opener, or reads the same as its whole" {
+test "no retelling echoes a word of its opener, or reads the same as its whole" {
   set_time_limit(120s)
   var checked = Set<Text>()
   check_retellings(whole_tale(each(1, 2, 17)), 9, edit checked)

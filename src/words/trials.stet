@@ -46,7 +46,7 @@ pub fn script(trial: Trial, keeper: Keeper) -> Script {
         "she told her father that she thought she might try",
         "the miller said that she could go when the jammed mill wheel turned, and not before",
       ),
-      solved: "she got the mill wheel turning",
+      cured: "she got the mill wheel turning",
       remedied: Wording(
         "she hauled a drowned branch out of the wheel with the boathook",
         "she poked about under the wheel with the boathook, to the annoyance of a pike",
@@ -61,7 +61,7 @@ pub fn script(trial: Trial, keeper: Keeper) -> Script {
         "the path ran into a hedge of thorns as high as a barn",
         "she tried to push through the thorns, and got nothing but scratches",
       ),
-      solved: "she opened a way through the thorns",
+      cured: "she opened a way through the thorns",
       remedied: Wording(
         "she cut a doorway in the thorns with the billhook",
         "she swung the billhook, and the thorns hissed at her",
@@ -76,7 +76,7 @@ pub fn script(trial: Trial, keeper: Keeper) -> Script {
         "she found two bare beams, and all the planks washed up in the rushes",
         "she tried the water with a toe, and the river tried to take the rest of her",
       ),
-      solved: "she mended the bridge",
+      cured: "she mended the bridge",
       remedied: Wording(
         "she pegged the planks back on with the mallet",
         "she dragged the planks out of the rushes, and took up the mallet",
@@ -91,7 +91,7 @@ pub fn script(trial: Trial, keeper: Keeper) -> Script {
         "she took one step on trust, went in up to the knee, and squelched out again",
         "the fog thickened until she lost sight of her own boots",
       ),
-      solved: "she got rid of the fog",
+      cured: "she got rid of the fog",
       remedied: Wording(
         "she blew the fog away with the bellows",
         "she pumped the bellows, and made a hole in the fog the size of a plate",
@@ -106,7 +106,7 @@ pub fn script(trial: Trial, keeper: Keeper) -> Script {
         "half a winter's snow came down across the road",
         "she tried to climb over the snow, sank to the armpits, and floundered out again",
       ),
-      solved: "she cleared a road through the snow",
+      cured: "she cleared a road through the snow",
       remedied: Wording(
         "she dug through the drift with the shovel",
         "she drove the shovel in, and found snow no heavier than flour",
@@ -121,7 +121,7 @@ pub fn script(trial: Trial, keeper: Keeper) -> Script {
         "a black hound rose up out of the heather",
         "whichever way she stepped, the hound stepped too, and showed more teeth",
       ),
-      solved: "she made a friend of the hound",
+      cured: "she made a friend of the hound",
       remedied: Wording(
         "she brought the hound to heel with the whistle",
         "she blew the whistle, and the hound's ears went up",
@@ -136,7 +136,7 @@ pub fn script(trial: Trial, keeper: Keeper) -> Script {
         "she spied the latch, thirty feet up, with a crow perched on it",
         "she jumped for the latch, and missed by twenty-three feet",
       ),
-      solved: "she got the giant's door unlatched",
+      cured: "she got the giant's door unlatched",
       remedied: Wording(
         "she went up the ladder, and heaved the latch open",
         "she walked the ladder upright against the door",
@@ -151,7 +151,7 @@ pub fn script(trial: Trial, keeper: Keeper) -> Script {
         "something flashed on the giant's thumb, and it was the crown",
         "the giant complained to the rafters that he had not slept a wink in a year",
       ),
-      solved: "she sent the giant to sleep",
+      cured: "she sent the giant to sleep",
       remedied: Wording(
         "she played the harp until the giant slept",
         "she picked out the dullest tune that she knew on the harp",
@@ -166,7 +166,7 @@ pub fn script(trial: Trial, keeper: Keeper) -> Script {
         "the giant's cat opened one eye, as round as a millstone",
         "the cat put out a paw, and showed her what was in it",
       ),
-      solved: "she lured the cat away from the door",
+      cured: "she lured the cat away from the door",
       remedied: Wording(
         "she ladled out a trail of cream, and the cat followed it to the pantry",
         "she dipped the ladle in the giant's cream jug",
@@ -181,7 +181,7 @@ pub fn script(trial: Trial, keeper: Keeper) -> Script {
         "she went over the boulder for a crack, and found only smoke leaking out",
         "she set her back to the boulder and shoved, and only her boots moved",
       ),
-      solved: "she shifted the boulder",
+      cured: "she shifted the boulder",
       remedied: Wording(
         "she tipped the boulder down the hill with the crowbar",
         "she worked the tip of the crowbar under the boulder",
@@ -196,7 +196,7 @@ pub fn script(trial: Trial, keeper: Keeper) -> Script {
         "she made out one point of the crown, sticking out from under the dragon's belly",
         "the dragon did not budge, except to twitch at an itch that he could not reach",
       ),
-      solved: "she got the dragon to roll over",
+      cured: "she got the dragon to roll over",
       remedied: Wording(
         "she scratched the dragon's itch with the lance, until he rolled over for joy",
         "she reached up with the lance, and scratched between the dragon's wings",
@@ -211,7 +211,7 @@ pub fn script(trial: Trial, keeper: Keeper) -> Script {
         "the dragon sneezed, and the tunnel filled with flames",
         "she tried to dash through the flames, and came back with shorter eyebrows",
       ),
-      solved: "she put out the fire",
+      cured: "she put out the fire",
       remedied: Wording(
         "she doused the flames with the bucket",
         "she filled the bucket at a black pool behind the hoard",
@@ -226,7 +226,7 @@ pub fn script(trial: Trial, keeper: Keeper) -> Script {
         "she walked around the other way, in case the door was shy",
         "she had to admit that the tower was smooth stone on every side",
       ),
-      solved: "she gave the tower a door",
+      cured: "she gave the tower a door",
       remedied: Wording(
         "she painted a door on the tower, and it opened",
         "she painted a green door on the stones with the paintbrush",
@@ -241,7 +241,7 @@ pub fn script(trial: Trial, keeper: Keeper) -> Script {
         "a bluebottle flew too near, and the wizard turned it into a frog without looking up",
         "she noticed how many frogs there were, and that some were wearing helmets",
       ),
-      solved: "she made a frog of the wizard",
+      cured: "she made a frog of the wizard",
       remedied: Wording(
         "she caught the wizard's spell in the shaving mirror, and it made a frog of him",
         "she hid the shaving mirror behind her back, and said good afternoon",
@@ -256,7 +256,7 @@ pub fn script(trial: Trial, keeper: Keeper) -> Script {
         "the wizard's broom marched out, and planted itself at the head of the stair",
         "she tried to edge past the broom, and was swept back across the room",
       ),
-      solved: "she put a stop to the broom",
+      cured: "she put a stop to the broom",
       remedied: Wording(
         "she used the clothesline to trip the broom, which she shut in the cupboard",
         "she stretched the clothesline across the floor, and called the broom a mop",
@@ -271,7 +271,7 @@ pub fn script(trial: Trial, keeper: Keeper) -> Script {
         "she knocked until her knuckles were sore",
         "the only answer was twelve watchmen, snoring in parts",
       ),
-      solved: "she woke the watch, and had the gate opened",
+      cured: "she woke the watch, and had the gate opened",
       remedied: Wording(
         "she rang the handbell until the watch woke up and opened the gate",
         "she rang the handbell for fire and for flood, and the watch snored on",
@@ -286,7 +286,7 @@ pub fn script(trial: Trial, keeper: Keeper) -> Script {
         "the chancellor, who had hoped to be king himself, turned the color of cheese",
         "the chancellor swore that the crown was brass, and the court began to mutter",
       ),
-      solved: "she showed the whole court that the crown was gold",
+      cured: "she showed the whole court that the crown was gold",
       remedied: Wording(
         "she tried the crown on the touchstone, and it left a streak of pure gold",
         "she drew the rim of the crown across the touchstone",

@@ -1,4 +1,4 @@
-// The words for the smallest errands: wanting a trifle, finding one, and parting with it.
+// The words for wanting a trifle, finding one, and parting with it.
 import ../dice { Dice }
 import ../helpers { Creature }
 import ../places { Place }
@@ -55,7 +55,7 @@ pub fn wish(creature: Creature, trifle: Trifle, world: World, dice: Dice) -> Scr
       ),
       "{owner} said that she might, in return for {wanted}",
     ),
-    solved: dice.pick([
+    cured: dice.pick([
       "she found {owner} {with_article(trifle.noun)}",
       "she hunted up {with_article(trifle.noun)} for {owner}",
     ]),

@@ -13,7 +13,8 @@ spec fn strikes(event: Event, trouble: Trouble) -> Bool {
   event is :step(:meet(met)) | :beat(:meet(met), _) and met == trouble
 }
 
-// A chapter's trial is left out, since it's told both whole and in beats within five levels.
+// This covers prices too. A chapter's trial is left out, since it's told both whole and in beats
+// within five levels.
 pub proof fn no_setback_strikes_twice(seed: Int, setback: Trouble, a: [Part], b: [Part]) {
   require a.size <= 5 and b.size <= 5 and setback is not :trial(_)
   require whole_tale(seed).at(a) is some(one) and strikes(one.event, setback)
@@ -150,7 +151,7 @@ proof fn a_part_follows(plot: Plot, sentence: Sentence, part: Part) {
 
   match sentence.address {
     [act, chapter, step] => a_beat_follows(plot, sentence, act, chapter, step, part)
-    [_, _, :second, _] => an_errand_follows(plot, sentence, part)
+    [_, _, :second, _] => a_cure_follows(plot, sentence, part)
     [act, chapter, step, beat] => a_setback_is_due(plot, sentence, act, chapter, step, beat)
     else => a_step_follows(plot, sentence, part)
   }
@@ -175,7 +176,7 @@ proof fn a_beat_follows(
   claim plot.is_followed_by(sentence.part(part))
 }
 
-proof fn an_errand_follows(plot: Plot, sentence: Sentence, part: Part) {
+proof fn a_cure_follows(plot: Plot, sentence: Sentence, part: Part) {
   require plot.is_followed_by(sentence) and sentence.address is [_, _, :second, _]
 
   claim plot.is_followed_by(sentence.part(part))

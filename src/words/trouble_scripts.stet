@@ -9,7 +9,7 @@ import ./setbacks
 import ./trials
 import ./trifles
 
-pub fn script(trouble: Trouble, world: World, dice: Dice) -> Script {
+pub fn script_for(trouble: Trouble, world: World, dice: Dice) -> Script {
   match trouble {
     :trial(trial) => trials.script(trial, world.keeper)
     :chore(person) => chores.script(person, dice)
