@@ -193,8 +193,8 @@ Other details, such as how much she has in her hands, aren't checked at all.
 ## Where things are
 - src/events.stet and src/world.stet say what each event needs and changes, and src/unfold.stet how
   it opens. src/powers.stet says what a trouble keeps her from doing.
-- src/snags.stet has the setbacks that strike anywhere, and src/mishaps.stet each place's own.
-  src/luck.stet decides which kind strikes.
+- src/snags.stet, src/mishaps.stet and src/hitches.stet list the setbacks. src/luck.stet decides
+  which kind strikes.
 - src/ledger.stet finds the loans that show.
 - src/abridge.stet chooses the sentences for `print short`, and src/abridge_proofs.stet shows why
   they hold together. src/errand.stet finds the errands.

@@ -1,4 +1,4 @@
-// The promise that a place's own setbacks and helper turn up only there. It goes by the tables of
+// The promise that a place's own mishaps and helper turn up only there. It goes by the tables of
 // homes, and not by `belongs_at` or `is_found_at`. Nothing here runs.
 import ./events { Event }
 import ./helpers { Creature, Helper }

@@ -1,9 +1,9 @@
-// The setbacks that belong to one place, and strike nowhere else.
+// A mishap is a setback that belongs to one place, and strikes nowhere else.
 import ./places { Place }
 import ./powers { Power }
 import ./troubles { Remedy, Trouble }
 
-// A mishap can hold up anything that she does there, at any moment in the plot.
+// It can hold up anything that she does there, at any moment in the plot.
 pub table Mishap   | place: Place   | remedy: Remedy                    | needs: [Power] {
   split_sack       | :mill          | :tool_of(:creature(:weevil))      | [:see, :use_fingers]
   swinging_hoist   | :mill          | :trifle(:string)                  | [:see, :use_fingers]

@@ -1,10 +1,9 @@
-// The small setbacks, which can happen in any place.
+// A snag is a setback that can strike in any place.
 import ./gestures { Manner }
-import ./helpers { Helper }
 import ./powers { Power }
 import ./troubles { Remedy, Trouble }
 
-// A snag happens to her, whatever she's doing.
+// It happens to her, and hinders one manner of doing things.
 pub table Snag    | hinders: Manner | remedy: Remedy                    | needs: [Power] {
   stone_in_boot   | :moving         | :tool_of(:creature(:mole))        | []
   broken_lace     | :moving         | :trifle(:string)                  | [:use_fingers]
@@ -36,26 +35,4 @@ pub fn hindering(manner: Manner) -> List<Trouble> {
   }
 
   Snag.all.filter(snag => snag.hinders == manner).map(snag => Trouble.snag(snag))
-}
-
-pub type Handover = lending | returning
-
-// A hitch happens to a tool or its owner, just as the tool is about to change hands.
-pub table Hitch   | delays: Handover | remedy: Remedy                  | needs: [Power] {
-  tangled         | :lending         | :tool_of(:creature(:beetle))    | [:see, :use_fingers]
-  dusty           | :lending         | :tool_of(:creature(:squirrel))  | []
-  mislaid         | :lending         | :tool_of(:creature(:glow_worm)) | [:see]
-  caterpillar     | :lending         | :trifle(:dock_leaf)             | []
-  second_thoughts | :lending         | :tool_of(:creature(:bee))       | []
-  smeared         | :returning       | :trifle(:rag)                   | [:see]
-  burrs           | :returning       | :tool_of(:creature(:hedgehog))  | []
-  napping         | :returning       | :tool_of(:creature(:wren))      | []
-  stuck_fast      | :returning       | :tool_of(:creature(:ant))       | [:use_fingers]
-  moping          | :returning       | :tool_of(:creature(:cricket))   | [:use_fingers]
-}
-
-pub fn delaying(handover: Handover, helper: Helper) -> List<Trouble> {
-  claim every trouble in result { trouble is :hitch(_, owner) and owner == helper }
-
-  Hitch.all.filter(hitch => hitch.delays == handover).map(hitch => Trouble.hitch(hitch, helper))
 }

@@ -1,9 +1,10 @@
 // What gets in her way, and what it takes to put each thing right.
 import ./helpers { Creature, Helper, Person }
+import ./hitches { Hitch }
 import ./mishaps { Mishap }
 import ./places { Place }
 import ./powers { Power }
-import ./snags { Hitch, Snag }
+import ./snags { Snag }
 
 // The great obstacle of a chapter. It lies where its helper lives.
 pub table Trial       | helper: Person {
@@ -26,6 +27,7 @@ pub table Trial       | helper: Person {
   doubting_chancellor | :goldsmith
 }
 
+// A chore or a wish is a price. The last three are the setbacks.
 pub type Trouble =
   | trial(Trial)
   | chore(Person)           // what a person wants done in return for a loan

@@ -3,6 +3,7 @@ import ./address { Part }
 import ./dice { Dice }
 import ./events { Event, Step }
 import ./gestures { Manner }
+import ./hitches
 import ./luck { Lot }
 import ./mishaps
 import ./places { defenses }
@@ -78,7 +79,7 @@ pub fn unfold(
     }
     :step(step) => {
       if not is_retold
-          and choose_trouble(hitches(step), world, dice) is some(hitch)
+          and choose_trouble(possible_hitches(step), world, dice) is some(hitch)
           and dice.one_in(2) {
         return set_back(event, hitch)
       }
@@ -96,10 +97,10 @@ pub fn unfold(
   }
 }
 
-fn hitches(step: Step) -> List<Trouble> {
+fn possible_hitches(step: Step) -> List<Trouble> {
   match step {
-    :take_loan(helper) => snags.delaying(:lending, helper)
-    :give_back(helper) => snags.delaying(:returning, helper)
+    :take_loan(helper) => hitches.delaying(:lending, helper)
+    :give_back(helper) => hitches.delaying(:returning, helper)
     else => []
   }
 }

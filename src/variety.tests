@@ -77,7 +77,7 @@ test "a thousand sentences differ at seven levels" {
   expect count_different(level(each(1, 2, 17), 7)) >= 1000
 }
 
-test "deeper down, each place's own setbacks keep turning up among the old" {
+test "deeper down, each place's mishaps keep turning up among the snags" {
   seed = each(1, 2, 17)
   sentences = level(seed, each(8, 9))
   for chapter in level(seed, 2) {

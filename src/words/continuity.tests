@@ -3,10 +3,11 @@ import random
 import ../address { Address, Part }
 import ../events { Event }
 import ../gestures { Gesture }
+import ../hitches { Hitch }
 import ../places { Keeper, Land }
 import ../powers { Power }
 import ../sentence { Sentence, whole_tale }
-import ../snags { Hitch, Snag }
+import ../snags { Snag }
 import ../tale { Tale }
 import ./reader { read_closely }
 import ./telling { tell }

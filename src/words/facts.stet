@@ -1,7 +1,8 @@
 // Says what is true at one point in the tale.
 import ../helpers { Helper }
+import ../hitches { Hitch }
 import ../mishaps { Mishap }
-import ../snags { Hitch, Snag }
+import ../snags { Snag }
 import ../troubles { Remedy, Trial, Trouble, all_remedies }
 import ../world { World }
 import ./telling { punctuate }

@@ -3,9 +3,10 @@ import ../dice { Dice }
 import ../troubles { Trouble }
 import ../world { World }
 import ./chores
-import ./local_setbacks
+import ./hitches
+import ./mishaps
 import ./scripts { Script }
-import ./setbacks
+import ./snags
 import ./trials
 import ./trifles
 
@@ -14,8 +15,8 @@ pub fn script_for(trouble: Trouble, world: World, dice: Dice) -> Script {
     :trial(trial) => trials.script(trial, world.keeper)
     :chore(person) => chores.script(person, dice)
     :wish(creature, trifle) => trifles.wish(creature, trifle, world, dice)
-    :snag(snag) => setbacks.snag_script(snag, dice)
-    :mishap(mishap) => local_setbacks.script(mishap, dice)
-    :hitch(hitch, helper) => setbacks.hitch_script(hitch, helper, dice)
+    :snag(snag) => snags.script(snag, dice)
+    :mishap(mishap) => mishaps.script(mishap, dice)
+    :hitch(hitch, helper) => hitches.script(hitch, helper, dice)
   }
 }

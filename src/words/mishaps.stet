@@ -1,5 +1,5 @@
-// The words for each place's own setbacks. One can strike before, during or after the trial there,
-// so its words leave alone whatever the plot changes. It can strike again, so it uses nothing up.
+// The words for the mishaps. One can strike before, during or after the trial in its place, so its
+// words leave alone whatever the plot changes. It can strike again, so it uses nothing up.
 // She has to fetch its remedy, so it never holds her in one spot or takes what she wears.
 import ../dice { Dice }
 import ../mishaps { Mishap }
