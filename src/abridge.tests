@@ -1,28 +1,20 @@
 // What `print short` gives has to make sense to someone who hears nothing else.
 import random
 import ./abridge_model { expected_to_stay }
-import ./address { Part }
 import ./errand { errands_in }
-import ./sentence { whole_tale }
+import ./samples { address_of, dig, opened_to }
 import ./tale { Tale }
 import ./words/reader { read_through }
-
-fn level(seed: Int, depth: Int) -> Tale {
-  var tale = Tale.new(seed)
-  for _ in 0..depth { tale.deepen([]) }
-  tale
-}
 
 // Each `more` can triple a passage, so one that's longer than this gets no more.
 const longest_passage = 100
 
 // A tale with a few passages, at any depth, opened widely enough to repeat each other.
 fn dug_at_random(seed: Int) -> Tale {
-  // Errands nest in the middle part.
-  parts = [Part.first, :second, :second, :third]
   var rng = random.new(seed), tale = Tale.new(seed)
   for _ in 0..6 {
-    passage = List.filled_by(rng.below(16), _ => parts[rng.below(parts.size)])
+    depth = rng.below(16)
+    passage = dig(edit rng, depth)
     for _ in 0..=rng.below(5) {
       if tale.passage(passage).size <= longest_passage { tale.deepen(passage) }
     }
@@ -68,7 +60,7 @@ fn expect_sense(tale: Tale) {
 
 test "the short tale holds together, by its facts and its English, at each full level" {
   set_time_limit(120s)
-  expect_sense(level(each(1, 2, 17), each(0..=8)))
+  expect_sense(opened_to(each(1, 2, 17), each(0..=8)))
 }
 
 test "the short tale holds together, however unevenly it's opened" (seed: Int) {
@@ -77,9 +69,7 @@ test "the short tale holds together, however unevenly it's opened" (seed: Int) {
 }
 
 test "the short tale holds together after an act that's still folded" {
-  var tale = Tale.new(28)
-  for _ in 0..6 { tale.deepen([:second, :first]) }
-  expect_sense(tale)
+  expect_sense(opened_to(28, 6, "2.1"))
 }
 
 fn expect_as_modeled(tale: Tale) {
@@ -94,21 +84,22 @@ test "the sentences that stay are the model's, however unevenly the tale is open
 
 test "the sentences that stay are the model's at seven levels" {
   set_time_limit(120s)
-  expect_as_modeled(level(each(1, 2, 17), 7))
+  expect_as_modeled(opened_to(each(1, 2, 17), 7))
 }
 
 // The passage's sentences that stay, after this many `more`s with seed 1.
 fn short_passage(number: Str, depth: Int = 7) -> List<Text> {
-  passage = address.parse(number) else panic("that isn't a sentence's number")
-  chosen(level(1, depth))
+  passage = address_of(number)
+  chosen(opened_to(1, depth))
     .filter(sentence => sentence.address.first_items(passage.size) == passage)
     .map(tell)
 }
 
-test "seven levels come to about 1,470 sentences" { expect chosen(level(1, 7)).size == 1468 }
+test "seven levels come to about 1,470 sentences" { expect chosen(opened_to(1, 7)).size == 1468 }
 
 test "she counts to three just once in seven levels" {
-  expect level(1, 7).sentences().count(sentence => tell(sentence) == "She counted to three.") == 25
+  expect opened_to(1, 7).sentences().count(sentence => tell(sentence) == "She counted to three.")
+    == 25
   expect short_passage("0").count(text => text == "She counted to three.") == 1
 }
 

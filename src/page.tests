@@ -1,22 +1,18 @@
 import ./address { Address }
-import ./tale { Tale }
+import ./samples { opened_at, opened_to }
 
 test "prose has every word of the tale in order, and fits the page" (
   seed: Int,
   opened: List<Address>,
 ) {
-  var tale = Tale.new(seed)
-  for passage in opened { tale.open(passage) }
-
+  tale = opened_at(seed, opened)
   lines = prose(tale.sentences())
   expect lines.all(line => line.size <= 78)
   expect lines.filter(line => line != "").join(" ") == tale.sentences().map(tell).join(" ")
 }
 
 test "a tale that's open four levels deep has a paragraph for each chapter" {
-  var tale = Tale.new(1)
-  for _ in 0..4 { tale.deepen([]) }
-  expect prose(tale.sentences()).count(line => line == "") == 8
+  expect prose(opened_to(1, 4).sentences()).count(line => line == "") == 8
 }
 
 fn split_paragraphs(lines: [Text]) -> List<Text> {
@@ -24,8 +20,7 @@ fn split_paragraphs(lines: [Text]) -> List<Text> {
 }
 
 test "short prose is what's left of each of prose's paragraphs, and an empty one goes" {
-  var tale = Tale.new(each(1, 2, 17))
-  for _ in 0..8 { tale.deepen([]) }
+  tale = opened_to(each(1, 2, 17), 8)
   sentences = tale.sentences()
   kept = abridge.kept(sentences, errands_in(tale))
 
@@ -47,8 +42,6 @@ test "short prose is what's left of each of prose's paragraphs, and an empty one
 }
 
 test "a gap at the end of the tale leaves no blank line" {
-  var tale = Tale.new(1)
-  for _ in 0..4 { tale.deepen([]) }
-  sentences = tale.sentences()
+  sentences = opened_to(1, 4).sentences()
   expect paragraphs(sentences, at => at < 9) == prose(sentences[..9])
 }

@@ -1,17 +1,12 @@
 import ./address { Address }
-
-fn opened(seed: Int, addresses: [Address]) -> Tale {
-  var tale = Tale.new(seed)
-  for address in addresses { tale.open(address) }
-  tale
-}
+import ./samples { opened_at }
 
 test "opening a sentence puts its three parts in its place, and folding takes them out" (
   seed: Int,
   addresses: List<Address>,
   pick: u16,
 ) {
-  var tale = opened(seed, addresses)
+  var tale = opened_at(seed, addresses)
   before = tale.sentences()
   at = Int(pick) % before.size
   (first, second, third) = before[at].parts()
@@ -25,5 +20,5 @@ test "opening a sentence puts its three parts in its place, and folding takes th
 }
 
 test "the order of opening makes no difference" (seed: Int, addresses: List<Address>) {
-  expect opened(seed, addresses).sentences() == opened(seed, addresses.reversed()).sentences()
+  expect opened_at(seed, addresses).sentences() == opened_at(seed, addresses.reversed()).sentences()
 }

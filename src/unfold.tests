@@ -1,4 +1,5 @@
 import ./places { Keeper, Route }
+import ./samples { within_levels }
 import ./sentence { Sentence, whole_tale }
 
 const route = Route { first: :wood, second: :river, homeward: :moor }
@@ -51,25 +52,19 @@ test "she doesn't hum just after the beat that takes her voice" {
   expect last != :step(:pause(:hum))
 }
 
-fn expect_clear_handovers(sentence: Sentence, levels: Int) {
-  if sentence.event is :step(step) | :beat(step, _)
-      and step is :take_loan(helper) | :give_back(helper) {
-    for trouble in sentence.before.troubles {
-      match trouble {
-        some(:chore(person)) => expect helper != :person(person)
-        some(:wish(creature, _)) => expect helper != :creature(creature)
-        some(:hitch(_, owner)) => expect helper != owner
-        else => {}
-      }
+fn expect_a_clear_handover(sentence: Sentence) {
+  :step(step) | :beat(step, _) = sentence.event else return
+  :take_loan(helper) | :give_back(helper) = step else return
+  for trouble in sentence.before.troubles {
+    match trouble {
+      some(:chore(person)) => expect helper != :person(person)
+      some(:wish(creature, _)) => expect helper != :creature(creature)
+      some(:hitch(_, owner)) => expect helper != owner
+      else => {}
     }
   }
-
-  if levels == 0 { return }
-
-  (first, second, third) = sentence.parts()
-  for part in [first, second, third] { expect_clear_handovers(part, levels - 1) }
 }
 
 test "no tool changes hands while its price is unpaid, or a hitch is holding it up" {
-  expect_clear_handovers(whole_tale(each(1, 2, 17)), 9)
+  for sentence in within_levels(whole_tale(each(1, 2, 17)), 9) { expect_a_clear_handover(sentence) }
 }

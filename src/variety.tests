@@ -1,16 +1,8 @@
 // How varied the tale is, at the depths where most readers stop.
-import ./events { Event }
-import ./places { Keeper, Place }
-import ./sentence { Sentence, whole_tale }
-import ./tale { Tale }
+import ./samples { a_seed_for_each_plot, opened_to }
+import ./sentence { Sentence }
 import ./troubles { Trouble }
 import ./words/telling { tell }
-
-fn level(seed: Int, depth: Int) -> List<Sentence> {
-  var tale = Tale.new(seed)
-  for _ in 0..depth { tale.deepen([]) }
-  tale.sentences()
-}
 
 const openers = [
   "then ",
@@ -43,12 +35,12 @@ fn struck(sentences: [Sentence]) -> List<Trouble> {
 }
 
 fn expect_five_varied_levels(seed: Int) {
-  sentences = level(seed, 5)
+  sentences = opened_to(seed, 5).sentences()
   troubles = struck(sentences)
   expect Set.of(troubles).size == troubles.size
   expect count_different(sentences) >= 220
 
-  for chapter in level(seed, 2) {
+  for chapter in opened_to(seed, 2).sentences() {
     place = chapter.before.place
     there = struck(sentences.filter(sentence => sentence.before.place == place))
     expect there.count(trouble => trouble is :mishap(mishap) and mishap.place == place) >= 2
@@ -62,25 +54,17 @@ test "five levels have no setback twice, few sentences alike, and each place's o
 }
 
 test "five levels are as varied in each of the 180 plots" {
-  var plots = Set<(Keeper, Event)>()
-  for seed in 0..3000 {
-    whole = whole_tale(seed)
-    plot = (whole.before.keeper, whole.event)
-    if not plots.has(plot) { expect_five_varied_levels(seed) }
-    plots.add(plot)
-  }
-
-  expect plots.size == 180
+  for seed in a_seed_for_each_plot() { expect_five_varied_levels(seed) }
 }
 
 test "a thousand sentences differ at seven levels" {
-  expect count_different(level(each(1, 2, 17), 7)) >= 1000
+  expect count_different(opened_to(each(1, 2, 17), 7).sentences()) >= 1000
 }
 
 test "deeper down, each place's mishaps keep turning up among the snags" {
   seed = each(1, 2, 17)
-  sentences = level(seed, each(8, 9))
-  for chapter in level(seed, 2) {
+  sentences = opened_to(seed, each(8, 9)).sentences()
+  for chapter in opened_to(seed, 2).sentences() {
     there = struck(sentences.filter(sentence => sentence.before.place == chapter.before.place))
     expect there.any(trouble => trouble is :mishap(_)) and there.any(trouble => trouble is :snag(_))
   }

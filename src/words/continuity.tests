@@ -1,35 +1,34 @@
 // The English of one sentence mustn't contradict the English of another.
 import random
-import ../address { Address, Part }
+import ../address { Address }
 import ../events { Event }
 import ../gestures { Gesture }
 import ../hitches { Hitch }
 import ../places { Keeper, Land }
 import ../powers { Power }
+import ../samples { a_seed_for_each_plot, address_of, dig, opened_to, within_levels }
 import ../sentence { Sentence, whole_tale }
 import ../snags { Snag }
-import ../tale { Tale }
 import ./reader { read_closely }
 import ./telling { tell }
 
-fn at(number: Str) -> Address {
-  address.parse(number) else panic("that isn't a sentence's number")
-}
-
 // The words of a passage, once it's opened this many more levels.
 fn passage(number: Str, levels: Int = 0, seed: Int = 1) -> Text {
-  var tale = Tale.new(seed)
-  for _ in 0..levels { tale.deepen(at(number)) }
-  tale.passage(at(number)).map(tell).join(" ")
+  opened_to(seed, levels, number).passage(address_of(number)).map(tell).join(" ")
 }
 
-// Every such sentence, down to this many levels.
-fn search(sentence: Sentence, levels: Int, is_wanted: fn(Event) -> Bool) -> List<Address> {
-  if is_wanted(sentence.event) { return [sentence.address] }
-  if levels == 0 { return [] }
+// Every such sentence down to this many levels, except those inside another.
+fn search(whole: Sentence, levels: Int, is_wanted: fn(Event) -> Bool) -> List<Address> {
+  var found = List<Address>()
+  for sentence in within_levels(whole, levels) {
+    if found.last() is some(outer) and sentence.address.first_items(outer.size) == outer {
+      continue
+    }
 
-  (first, second, third) = sentence.parts()
-  [first, second, third].flat_map(part => search(part, levels - 1, is_wanted))
+    if is_wanted(sentence.event) { found.push(sentence.address) }
+  }
+
+  found
 }
 
 const seeds = [1, 2, 17]
@@ -52,29 +51,15 @@ test "a reader finds no contradiction in the first eight levels" {
   _ = read_closely(whole_tale(each(seeds)), [], 8)
 }
 
-// There are three thieves, and 5 * 4 * 3 ways to choose her three lands.
 test "a reader can follow her road in each of the 180 plots" {
   set_time_limit(120s)
-  var plots = Set<(Keeper, Event)>()
-  for seed in 0..3000 {
-    whole = whole_tale(seed)
-    plot = (whole.before.keeper, whole.event)
-    if not plots.has(plot) { _ = read_closely(whole, [], 4) }
-    plots.add(plot)
-  }
-
-  expect plots.size == 180
+  for seed in a_seed_for_each_plot() { _ = read_closely(whole_tale(seed), [], 4) }
 }
 
 test "a reader finds no contradiction, wherever the digging leads" (seed: Int) {
   set_time_limit(120s)
-
-  // Errands nest in the middle part, so that's where troubles pile up.
-  parts = [Part.first, :second, :second, :third]
   var rng = random.new(seed)
-  for depth in 6..=48 by 3 {
-    _ = read_closely(whole_tale(seed), List.filled_by(depth, _ => parts[rng.below(parts.size)]), 4)
-  }
+  for depth in 6..=48 by 3 { _ = read_closely(whole_tale(seed), dig(edit rng, depth), 4) }
 }
 
 test "she finds nothing in the wizard's study once she has fled from it" {
@@ -86,7 +71,7 @@ test "she finds nothing in the wizard's study once she has fled from it" {
 test "whatever she finds on a journey is within her reach" {
   set_time_limit(120s)
   journey = each("1.1.3", "1.2.3", "1.3.3", "2.1.3", "2.3.3", "3.1.3", "3.2.3")
-  _ = read_closely(whole_tale(each(seeds)), at(journey), 6)
+  _ = read_closely(whole_tale(each(seeds)), address_of(journey), 6)
 }
 
 test "she finds nothing under the boot scraper while she is up the ladder" {
@@ -98,7 +83,7 @@ test "she finds nothing under the boot scraper while she is up the ladder" {
 test "while she is off the ground, she does nothing on it" {
   set_time_limit(120s)
   (seed, climb) = each((2, "2.1.2.2"), (17, "2.1.2.2"), (1, "2.2.3"))
-  _ = read_closely(whole_tale(seed), at(climb), 6)
+  _ = read_closely(whole_tale(seed), address_of(climb), 6)
 }
 
 test "she asks for no fan while she is blushing too hard to speak" {
@@ -165,7 +150,7 @@ test "the bundled crown and the fogbound peat-cutter stay unseen when they're to
 test "nobody sees what's hidden, all through the fog and her way home with the crown" {
   set_time_limit(120s)
   (seed, hidden) = each((2, "3.1.2.1"), (2, "3.1.2.2"), (1, "3.1"), (1, "3.2"))
-  _ = read_closely(whole_tale(seed), at(hidden), 7)
+  _ = read_closely(whole_tale(seed), address_of(hidden), 7)
 }
 
 test "she sees nothing through the cure of any setback that blinds her" {
@@ -196,7 +181,7 @@ test "she isn't only a miller's daughter once she is queen" {
 
 test "whatever follows her crowning suits a queen" {
   set_time_limit(120s)
-  expect read_closely(whole_tale(each(seeds)), at("3.3.3.3"), 8).knows("she is queen")
+  expect read_closely(whole_tale(each(seeds)), address_of("3.3.3.3"), 8).knows("she is queen")
 }
 
 test "she does nothing boldly once her nerve has failed" {
@@ -227,18 +212,11 @@ test "the reader notices each loss of a power, whether it's told whole or in bea
   }
 }
 
-test "every setback and gesture turns up in the default tale" {
-  whole = whole_tale(1)
-  for snag in Snag.all {
-    expect not search(whole, 8, event => event == :overcome(:snag(snag))).is_empty()
-  }
-
-  for gesture in Gesture.all {
-    expect not search(whole, 8, event => event == :step(:pause(gesture))).is_empty()
-  }
-
+test "every snag, hitch and gesture turns up in the default tale" {
+  events = Set.of(within_levels(whole_tale(1), 8).map(sentence => sentence.event))
+  for snag in Snag.all { expect events.has(:overcome(:snag(snag))) }
+  for gesture in Gesture.all { expect events.has(:step(:pause(gesture))) }
   for hitch in Hitch.all {
-    expect not search(whole, 8, event => event is :overcome(:hitch(met, _)) and met == hitch)
-      .is_empty()
+    expect events.any(event => event is :overcome(:hitch(met, _)) and met == hitch)
   }
 }

@@ -1,7 +1,8 @@
 import ../helpers { Creature }
 import ../places { Place }
 import ../powers { Power }
-import ../sentence { Sentence, whole_tale }
+import ../samples { within_levels }
+import ../sentence { whole_tale }
 import ./reader
 import ./telling { tell }
 
@@ -51,22 +52,15 @@ test "a mishap suits any moment, as it names nothing there that the plot changes
   }
 }
 
-// Notes who has been paid with a button that she found, within this many levels.
-fn note_buttons(sentence: Sentence, levels: Int, edit paid: Set<Creature>) {
-  if levels == 0 { return }
-
-  (first, second, third) = sentence.parts()
-  if sentence.event is :overcome(:wish(creature, :button))
-      and tell(first).contains("found a button") {
-    paid.add(creature)
-  }
-
-  for part in [first, second, third] { note_buttons(part, levels - 1, edit paid) }
-}
-
 test "each place's helper asks a price, down to the finding of a button" {
   set_time_limit(120s)
   var paid = Set<Creature>()
-  for seed in 0..20 { note_buttons(whole_tale(seed), 10, edit paid) }
+  for seed in 0..20 {
+    for sentence in within_levels(whole_tale(seed), 9) {
+      :overcome(:wish(creature, :button)) = sentence.event else continue
+      if tell(sentence.part(:first)).contains("found a button") { paid.add(creature) }
+    }
+  }
+
   expect Creature.all.filter(creature => creature.home is not none and not paid.has(creature)) == []
 }

@@ -1,5 +1,6 @@
 import ../address { Address, Part }
 import ../helpers { Creature, Person }
+import ../samples { address_of, within_levels }
 import ../sentence { whole_tale }
 
 fn plain_words(text: Str) -> List<Text> {
@@ -27,12 +28,16 @@ fn expect_well_told(whole: Sentence) {
   }
 }
 
+fn expect_sound_words(sentence: Sentence) {
+  expect_well_told(sentence)
+  expect_words_to_match(sentence)
+  expect_parts_to_agree(sentence)
+}
+
 test "every passage on the way down opens into three new sentences" (seed: Int, address: Address) {
   var sentence = whole_tale(seed)
   for part in address {
-    expect_well_told(sentence)
-    expect_words_to_match(sentence)
-    expect_parts_to_agree(sentence)
+    expect_sound_words(sentence)
     sentence = sentence.part(part)
   }
 }
@@ -45,14 +50,9 @@ test "the first sentence names the miller's daughter, at any depth" (seed: Int) 
   }
 }
 
-// Whether some sentence at most this many levels down says so.
-fn leads_to(sentence: Sentence, words: Str, levels: Int) -> Bool {
-  tell(sentence).contains(words)
-    or (levels > 0 and Part.all.any(part => leads_to(sentence.part(part), words, levels - 1)))
-}
-
 test "the tale goes down to the finding of a button" {
-  expect leads_to(whole_tale(each(0..10)), "She found a button ", 8)
+  sentences = within_levels(whole_tale(each(0..10)), 8)
+  expect sentences.any(sentence => tell(sentence).contains("She found a button "))
 }
 
 // The proofs are about events. This looks for words that say something else than their event does.
@@ -94,54 +94,42 @@ fn expect_parts_to_agree(whole: Sentence) {
   }
 }
 
-// Checks every passage this many levels down, and notes who lent her anything.
-fn check_passages(sentence: Sentence, levels: Int, edit lenders: Set<Text>) {
-  expect_well_told(sentence)
-  expect_words_to_match(sentence)
-  expect_parts_to_agree(sentence)
-  if sentence.event is :borrow(helper) { lenders.add(helper.title()) }
-  if levels == 0 { return }
-
-  for part in Part.all {
-    check_passages(sentence.part(part), levels - 1, edit lenders)
-  }
-}
-
 test "the words match the events, in enough tales to meet every helper" {
   set_time_limit(120s)
   var lenders = Set<Text>()
-  for seed in 0..8 { check_passages(whole_tale(seed), 7, edit lenders) }
-  expect lenders.size == Person.all.size + Creature.all.size
-}
-
-// Follows each different beat within this many levels until it has had its turn at every opener.
-fn check_retellings(sentence: Sentence, levels: Int, edit checked: Set<Text>) {
-  if sentence.event is :beat(_, _) and checked.add(clause(sentence)) {
-    var retold = sentence
-    for _ in 0..=resumptions.size {
-      expect_well_told(retold)
-      (_, second, third) = retold.parts()
-      retold = if second.is_retold { second } else { third }
+  for seed in 0..8 {
+    for sentence in within_levels(whole_tale(seed), 7) {
+      expect_sound_words(sentence)
+      if sentence.event is :borrow(helper) { lenders.add(helper.title()) }
     }
   }
 
-  if levels == 0 { return }
+  expect lenders.size == Person.all.size + Creature.all.size
+}
 
-  (first, second, third) = sentence.parts()
-  for part in [first, second, third] { check_retellings(part, levels - 1, edit checked) }
+// Follows a beat down until it has had its turn at every opener.
+fn expect_well_retold(beat: Sentence) {
+  var retold = beat
+  for _ in 0..=resumptions.size {
+    expect_well_told(retold)
+    (_, second, third) = retold.parts()
+    retold = if second.is_retold { second } else { third }
+  }
 }
 
 test "no retelling echoes a word of its opener, or reads the same as its whole" {
   set_time_limit(120s)
   var checked = Set<Text>()
-  check_retellings(whole_tale(each(1, 2, 17)), 9, edit checked)
+  for sentence in within_levels(whole_tale(each(1, 2, 17)), 9) {
+    if sentence.event is :beat(_, _) and checked.add(clause(sentence)) {
+      expect_well_retold(sentence)
+    }
+  }
+
   expect checked.size > 1000
 }
 
-fn reads(seed: Int, number: Str) -> Text {
-  parts = address.parse(number) else panic("that isn't a sentence's number")
-  tell(whole_tale(seed).descendant(parts))
-}
+fn reads(seed: Int, number: Str) -> Text { tell(whole_tale(seed).descendant(address_of(number))) }
 
 test "an opener gives way to another if the sentence has its word" {
   expect reads(1, "2.3.3.3.2.3.3") == "Presently her road ran down at last to the Grey River."
