@@ -53,6 +53,7 @@ test "loans lists the whole tale's, or one passage's" {
     """
 }
 
+// The bare `fold` folds 2.1.2, and not a passage that `loans` was asked about.
 test "loans takes a dotted number, and leaves the last opened passage alone" {
   expect replies(["2.1.2", "loans .2", "loans 2.1.3", "fold", "loans"], "--seed 2") == """
     2.1.2  She got the giant's door unlatched.
@@ -72,6 +73,7 @@ test "loans takes a dotted number, and leaves the last opened passage alone" {
     """
 }
 
+// The last reply is about 2.2.2.3 alone, where the lance goes back.
 test "a loan is listed in the sentence where it ends" {
   expect replies(["2.3.2", "2.1.2", "2.2.2", "loans 2", "loans 2223"], "--seed 17") == """
     2.3.2  She put out the fire.
@@ -101,6 +103,7 @@ test "a loan is listed in the sentence where it ends" {
     """
 }
 
+// The boathook's loan begins at 1.1.2.1, and at 1.1.2.1.3 once that's open.
 test "a loan's beginning moves down as its sentence is opened" {
   expect replies(["1.1.2", "loans", "1.1.2.1.2", "loans", "loans 1.1.2.1.2"]) == """
     1.1.2  She got the mill wheel turning.
@@ -124,6 +127,8 @@ test "a loan's beginning moves down as its sentence is opened" {
     """
 }
 
+// She has the boathook all through 1.1.2.3.2.2, and borrows the comb for the burrs and again for
+// the hermit.
 test "a loan that's still running is listed, and a tool that's lent twice is listed twice" {
   expect replies(["1.1.2.3.2", "loans .2", "1.3.2.1.2", "loans"]) == """
     1.1.2.3.2  She got the burrs off the boathook.

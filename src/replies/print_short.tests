@@ -1,8 +1,23 @@
 // `print short` leaves out the repeats. abridge.tests checks its choices in much larger tales.
+// A test begins with the sentences that it's about, and then has all that the program prints.
 import server/scenarios
-import ./running { replies }
+import ./running { last_reply, replies }
 
 with scenarios
+
+// How many times a sentence is told by `print`, and by `print short`.
+data Told { full: Int, short: Int }
+
+fn told(words: Str, opened: [Text], seed: Int = 1) -> Told {
+  Told {
+    full: last_reply(opened + ["print"], seed).join(" ").count(words),
+    short: last_reply(opened + ["print short"], seed).join(" ").count(words),
+  }
+}
+
+fn paragraph_breaks(opened: [Text], command: Str, seed: Int) -> Int {
+  last_reply(opened + [command], seed).count(line => line == "")
+}
 
 test "print short takes any case and spacing, and no other word" {
   expect replies(["print short", "0", "  PRINT   Short ", "print long", "print short 2"]) == """
@@ -29,7 +44,12 @@ test "print short takes any case and spacing, and no other word" {
 }
 
 test "print short leaves out a repeat, starts afresh, and leaves print alone" {
-  expect replies(["1.1.3.3", "1.2.3.2", "print short", "print", "print short"]) == """
+  opened: List<Text> = ["1.1.3.3", "1.2.3.2"]
+  expect told("She squared her shoulders.", opened) == Told { full: 2, short: 1 }
+  expect last_reply(opened + ["print short", "print short"]) == last_reply(opened + ["print short"])
+  expect last_reply(opened + ["print short", "print"]) == last_reply(opened + ["print"])
+
+  expect replies(opened + ["print short", "print", "print short"]) == """
     1.1.3.3  Her road brought her to the edge of the Thornwood.
       1.1.3.3.1  She squared her shoulders.
       1.1.3.3.2  After that, her road brought her to the edge of the Thornwood.
@@ -95,10 +115,14 @@ test "print short leaves out a repeat, starts afresh, and leaves print alone" {
     """
 }
 
+// She squares her shoulders in 1.1.3.3.1, 1.2.3.2.1 and 2.3.3.2.1. The first of those that still
+// shows is the one that's told.
 test "a sentence that's folded away or opened hasn't been told" {
-  expect replies([
-    "1.1.3.3", "1.2.3.2", "2.3.3.2", "fold 1.1.3.3", "print short", "1.2.3.2.1", "print short",
-  ]) == """
+  opened: List<Text> = ["1.1.3.3", "1.2.3.2", "2.3.3.2", "fold 1.1.3.3"]
+  expect told("She squared her shoulders.", opened) == Told { full: 2, short: 1 }
+  expect told("She squared her shoulders.", opened + ["1.2.3.2.1"]) == Told { full: 1, short: 1 }
+
+  expect replies(opened + ["print short", "1.2.3.2.1", "print short"]) == """
     1.1.3.3  Her road brought her to the edge of the Thornwood.
       1.1.3.3.1  She squared her shoulders.
       1.1.3.3.2  After that, her road brought her to the edge of the Thornwood.
@@ -174,7 +198,12 @@ test "a sentence that's folded away or opened hasn't been told" {
 }
 
 test "a sentence with an opener is no repeat of one without" {
-  expect replies(["1.1.3.3.1.3", "1.2.3.2.1", "print short"]) == """
+  opened: List<Text> = ["1.1.3.3.1.3", "1.2.3.2.1"]
+  expect told("Then she stuck out her chin.", opened) == Told { full: 1, short: 1 }
+  expect told("She stuck out her chin.", opened) == Told { full: 1, short: 1 }
+  expect told("She rolled one shoulder back.", opened) == Told { full: 2, short: 1 }
+
+  expect replies(opened + ["print short"]) == """
     1.1.3.3.1.3  She stuck out her chin.
       1.1.3.3.1.3.1  As luck would have it, her hem came down and tripped her.
       1.1.3.3.1.3.2  She put her hem to rights.
@@ -210,7 +239,12 @@ test "a sentence with an opener is no repeat of one without" {
 }
 
 test "print short keeps print's paragraphs, and the last opened passage" {
-  expect replies(["2.1.3.2", "3.1.3.3", "1.3.3.3", "print short", ".1"], "--seed 2") == """
+  opened: List<Text> = ["2.1.3.2", "3.1.3.3", "1.3.3.3"]
+  expect told("She squared her shoulders.", opened, seed: 2) == Told { full: 3, short: 1 }
+  expect paragraph_breaks(opened, "print short", 2) == paragraph_breaks(opened, "print", 2)
+  expect last_reply(opened + ["print short", ".1"], 2) == last_reply(["1.3.3.3.1"], 2)
+
+  expect replies(opened + ["print short", ".1"], "--seed 2") == """
     2.1.3.2  She waded through the giant's doormat.
       2.1.3.2.1  She squared her shoulders.
       2.1.3.2.2  Then she waded through the giant's doormat.
@@ -257,8 +291,15 @@ test "print short keeps print's paragraphs, and the last opened passage" {
     """
 }
 
+// The hoist swings loose twice, and both errands are in the very same words.
 test "print short leaves out an errand that's all repeats" {
-  expect replies(["1.1.3.1.3.2", "1.1.3.2.2", "print short"]) == """
+  opened: List<Text> = ["1.1.3.1.3.2", "1.1.3.2.2"]
+  expect told("Just then the hook of the sack hoist swung loose.", opened)
+    == Told { full: 2, short: 1 }
+  expect told("She tied back the hoist's hook with the string.", opened)
+    == Told { full: 2, short: 1 }
+
+  expect replies(opened + ["print short"]) == """
     1.1.3.1.3.2  She made the hoist safe.
       1.1.3.1.3.2.1  She found a bit of string behind a flour sack.
       1.1.3.1.3.2.2  She tied back the hoist's hook with the string.
@@ -293,8 +334,15 @@ test "print short leaves out an errand that's all repeats" {
     """
 }
 
+// Only the lending and the return of the brush are new in the second errand.
 test "print short tells all of an errand whose loan is in new words" {
-  expect replies(["2.2.1.2.2", "3.3.3.3.3.2", "print short"]) == """
+  opened: List<Text> = ["2.2.1.2.2", "3.3.3.3.3.2"]
+  expect told("At that moment a cobweb drifted across her face.", opened)
+    == Told { full: 2, short: 2 }
+  expect told("She swept the cobweb off her face with the brush.", opened)
+    == Told { full: 2, short: 2 }
+
+  expect replies(opened + ["print short"]) == """
     2.2.1.2.2  She got free of the cobweb.
       2.2.1.2.2.1  She persuaded the squirrel to trust her with a brush.
       2.2.1.2.2.2  She swept the cobweb off her face with the brush.
@@ -335,8 +383,15 @@ test "print short tells all of an errand whose loan is in new words" {
     """
 }
 
+// Only where she finds the mint is new in the second errand.
 test "print short tells why she wanted a trifle, and how she used it" {
-  expect replies(["1.3.1.1.1.3.2", "3.3.3.3.2", "print short"]) == """
+  opened: List<Text> = ["1.3.1.1.1.3.2", "3.3.3.3.2"]
+  expect told("Of all things, she came over sleepy.", opened) == Told { full: 2, short: 2 }
+  expect told("She chewed the mint until she was wide awake.", opened) == Told { full: 2, short: 2 }
+  expect told("She threw away what was left of the sprig of mint.", opened)
+    == Told { full: 2, short: 2 }
+
+  expect replies(opened + ["print short"]) == """
     1.3.1.1.1.3.2  She woke herself up.
       1.3.1.1.1.3.2.1  She found a sprig of mint in a crack in the ice.
       1.3.1.1.1.3.2.2  She chewed the mint until she was wide awake.
@@ -379,8 +434,15 @@ test "print short tells why she wanted a trifle, and how she used it" {
     """
 }
 
+// The second time that her heel works loose, all that's new is the woodpecker's price.
 test "print short tells the errand around a smaller one that's new" {
-  expect replies(["1.2.3.3.2.1", "1.3.3.1.3.2.1", "print short"]) == """
+  opened: List<Text> = ["1.2.3.3.2.1", "1.3.3.1.3.2.1"]
+  expect told("At that moment the heel of her boot worked loose.", opened)
+    == Told { full: 2, short: 2 }
+  expect told("She knocked her boot heel tight with the hammer.", opened)
+    == Told { full: 2, short: 2 }
+
+  expect replies(opened + ["print short"]) == """
     1.2.3.3.2.1  She persuaded the woodpecker to trust her with a hammer.
       1.2.3.3.2.1.1  She needed a hammer, and the woodpecker, who had one, needed
                      a hazelnut to stop up a drafty hole.
@@ -424,10 +486,18 @@ test "print short tells the errand around a smaller one that's new" {
     """
 }
 
+// She loses her voice twice. The first part only hints at that, so the second has to stay with it.
+// The third goes like any other repeat.
 test "print short tells the second part of a trouble that strikes in its first" {
-  expect replies([
-    "1.1.1.2.1.1.3.1.1", "1.1.1.2.1.1.3.1.2", "1.3.3.3.3.3.3.1", "1.3.3.3.3.3.3.2", "print short",
-  ]) == """
+  opened: List<Text> = [
+    "1.1.1.2.1.1.3.1.1", "1.1.1.2.1.1.3.1.2", "1.3.3.3.3.3.3.1", "1.3.3.3.3.3.3.2",
+  ]
+  expect told("Her throat began to prickle.", opened) == Told { full: 2, short: 2 }
+  expect told("She tried a word, and it came out as a croak.", opened) == Told { full: 2, short: 2 }
+  expect told("She knew that there would be no getting on without a honey pot.", opened)
+    == Told { full: 2, short: 1 }
+
+  expect replies(opened + ["print short"]) == """
     1.1.1.2.1.1.3.1.1  Just then her voice dried up.
       1.1.1.2.1.1.3.1.1.1  Her throat began to prickle.
       1.1.1.2.1.1.3.1.1.2  She tried a word, and it came out as a croak.

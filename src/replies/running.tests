@@ -26,12 +26,12 @@ pub fn replies_to_input(input: Str, options: Str = "") -> Text {
   result.stdout.strip_prefix(greeting) else panic("there was no greeting")
 }
 
-pub fn replies(lines: [Str], options: Str = "") -> Text {
+pub fn replies(lines: [Text], options: Str = "") -> Text {
   replies_to_input("{lines.join("\n")}\n", options)
 }
 
 // The reply to the last of the lines, straight from a session.
-pub fn last_reply(lines: [Str], seed: Int = 1) -> List<Text> {
+pub fn last_reply(lines: [Text], seed: Int = 1) -> List<Text> {
   var session = Session.new(seed), reply = List<Text>()
   for line in lines { reply = session.reply(line) else panic("the session ended") }
   reply

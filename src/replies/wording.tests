@@ -4,6 +4,7 @@ import ./running { replies }
 
 with scenarios
 
+// She wets a toe in 3.1.1.3, so 3.1.3 mustn't say that her feet stay dry.
 test "she tries the river with a toe, and crosses by the bridge" {
   expect replies(["3.1"]) == """
     3.1  She got across the Grey River, though the bridge was down, and came to
@@ -40,6 +41,7 @@ test "she tries the river with a toe, and crosses by the bridge" {
     """
 }
 
+// In 2.1.2.2.2, a comma after "dipped" would make it she who "set her back on her feet".
 test "it's the crowbar that sets her back on her feet" {
   expect replies(["2.1.2.2"], "--seed 17") == """
     2.1.2.2  She tipped the boulder down the hill with the crowbar.
@@ -53,6 +55,7 @@ test "it's the crowbar that sets her back on her feet" {
     """
 }
 
+// 2.3.3.1 hides the crown, so in 3.2.3.2 nobody sees it.
 test "people hear of the crown that's in her apron" {
   expect replies(["2.3.3", "3.2.3", "1.1.3.3.3"]) == """
     2.3.3  She fled with the crown in her apron, and came to the Grey River.
@@ -76,6 +79,7 @@ test "people hear of the crown that's in her apron" {
     """
 }
 
+// 3.1.1.3 blinds her, so in 3.1.2.1.1.1 she goes by sound.
 test "she finds the peat-cutter by ear in the fog" {
   expect replies(["3.1.1", "3.1.2.1.1"], "--seed 2") == """
     3.1.1  A fog came down, so thick that she could not tell path from pool.
