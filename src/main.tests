@@ -6,8 +6,12 @@ with scenarios
 
 test "options" {
   expect run("--seed -7") == CommandResult { stdout: greeting }
-  expect run("--seed many").exit_code == 2
   expect run("--help").stdout.contains("--seed")
+}
+
+test "a seed that isn't a number is refused, and nothing is told" {
+  result = run("--seed many", "print\n")
+  expect result.exit_code == 2 and result.stdout == "" and result.stderr.contains("--seed")
 }
 
 test "mistakes are explained, and the session goes on until quit" {
@@ -20,6 +24,25 @@ test "mistakes are explained, and the session goes on until quit" {
 
 
     """
+}
+
+test "a badly written number is a mistake, loud or blank lines are not, and q leaves" {
+  expect replies_to_input("open\r\n1..2\r\n0.1\r\n\r\n1 2\r\nfold 3\r\n  LIST \r\nq\r\nprint\r\n")
+    == """
+      A sentence's number is 0, or is made of 1s, 2s and 3s, like 2.1.3.
+
+      A sentence's number is 0, or is made of 1s, 2s and 3s, like 2.1.3.
+
+      A sentence's number is 0, or is made of 1s, 2s and 3s, like 2.1.3.
+
+      That isn't a command. Type "help" for the list.
+
+      3 isn't open.
+
+      0  The miller's daughter got the crown.
+
+
+      """
 }
 
 table Typed | line: Str {

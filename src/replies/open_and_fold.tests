@@ -1,6 +1,6 @@
 // Opening a sentence by its number, and folding it again.
 import server/scenarios
-import ./running { labels, last_reply, replies }
+import ./running { labels, last_reply, replies, replies_to_input }
 
 with scenarios
 
@@ -58,4 +58,69 @@ test "a dot digs down from the last passage, and a bare fold climbs back" {
 
 test "a passage is the same when it's opened again" {
   expect last_reply(["2.3", "fold 0", "2.3"]) == last_reply(["2.3"])
+}
+
+test "how opens a sentence, and a bare fold climbs to the top and stops there" {
+  expect replies(
+    ["how 21", ".3", "fold", "fold", "fold", "fold", "fold", "open 2.1.3"],
+    "--seed 17",
+  ) == """
+    2.1  She broke into the dragon's cave, and pressed on to the dragon's den.
+      2.1.1  The dragon had stopped the cave with a boulder.
+      2.1.2  She shifted the boulder.
+      2.1.3  She followed the tunnel down, and came to the dragon's den.
+
+    2.1.3  She followed the tunnel down, and came to the dragon's den.
+      2.1.3.1  She ducked in under the rock.
+      2.1.3.2  She felt her way along a wall that grew warmer at every step, until
+               it glowed.
+      2.1.3.3  She came out into the red glow of the dragon's den.
+
+    2.1.3  She followed the tunnel down, and came to the dragon's den.
+
+    2.1  She broke into the dragon's cave, and pressed on to the dragon's den.
+
+    2  She slipped the crown out of the dragon's hoard, and was not eaten.
+
+    0  The miller's daughter got the crown.
+
+    0 isn't open.
+
+    2.1.3  She followed the tunnel down, and came to the dragon's den.
+      2.1.3.1  She ducked in under the rock.
+      2.1.3.2  She felt her way along a wall that grew warmer at every step, until
+               it glowed.
+      2.1.3.3  She came out into the red glow of the dragon's den.
+
+
+    """
+}
+
+test "a deep first sentence still says who she is, and a long number gets a line to itself" {
+  expect replies_to_input("1111111111111\n.1\nfold") == """
+    1.1.1.1.1.1.1.1.1.1.1.1.1  This is a tale of the miller's daughter, and it
+                               began when she looked about her.
+      1.1.1.1.1.1.1.1.1.1.1.1.1.1
+          This is a tale of the miller's daughter, and it began when she looked to
+          the left.
+      1.1.1.1.1.1.1.1.1.1.1.1.1.2
+          She looked to the right.
+      1.1.1.1.1.1.1.1.1.1.1.1.1.3
+          She looked up, which most people forget to do.
+
+    1.1.1.1.1.1.1.1.1.1.1.1.1.1  This is a tale of the miller's daughter, and it
+                                 began when she looked to the left.
+      1.1.1.1.1.1.1.1.1.1.1.1.1.1.1
+          This is a tale of the miller's daughter, and it began when she came over
+          sleepy.
+      1.1.1.1.1.1.1.1.1.1.1.1.1.1.2
+          She woke herself up.
+      1.1.1.1.1.1.1.1.1.1.1.1.1.1.3
+          Then she looked to the left.
+
+    1.1.1.1.1.1.1.1.1.1.1.1.1.1  This is a tale of the miller's daughter, and it
+                                 began when she looked to the left.
+
+
+    """
 }
