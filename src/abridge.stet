@@ -4,18 +4,9 @@ part abridge_proofs
 
 import ./errand { Errand, are_nested }
 import ./sentence { Sentence }
+import ./tale { is_whole_tale }
 import ./words/telling { tell }
 import ./world { World }
-
-pub spec fn is_whole_tale(sentences: [Sentence]) -> Bool {
-  sentences.size > 0
-    and follow_on(sentences)
-    and sentences[sentences.size - 1].after() == World.ending(sentences[0].before.keeper)
-}
-
-spec fn follow_on(sentences: [Sentence]) -> Bool {
-  every at, sentence in sentences { sentence.before == full_world(sentences, at) }
-}
 
 // What's true after the first `count` sentences. With no sentences at all, any thief will do.
 spec fn full_world(sentences: [Sentence], count: Int) -> World {

@@ -33,7 +33,7 @@ proof fn nothing_is_heard(sentences: [Sentence], stays: [Bool], from: Int, to: I
 
 // The listener has everything right, except in the middle of an errand that's left out.
 proof fn what_is_heard(sentences: [Sentence], errands: [Errand], stays: [Bool], count: Int) {
-  require follow_on(sentences) and 0 <= count <= sentences.size
+  require is_whole_tale(sentences) and 0 <= count <= sentences.size
   require are_nested(errands) and every errand in errands { errand.changes_nothing(sentences) }
   require skips_only_errands(sentences, errands, stays)
 

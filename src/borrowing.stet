@@ -4,7 +4,7 @@
 import ./events { Event }
 import ./helpers { Helper }
 import ./sentence { Sentence }
-import ./tale { Tale }
+import ./tale { Tale, is_whole_tale }
 import ./world { World }
 
 spec fn lends(event: Event, helper: Helper) -> Bool {
@@ -78,8 +78,7 @@ proof fn one_sentence(sentence: Sentence, helper: Helper) {
 }
 
 proof fn count_matches_world(sentences: [Sentence], at: Int, helper: Helper) {
-  require 0 <= at < sentences.size and on_loan(sentences[0].before, helper) == 0
-  require every i in 1..sentences.size { sentences[i].before == sentences[i - 1].after() }
+  require is_whole_tale(sentences) and 0 <= at < sentences.size
 
   claim owed(sentences[..at], helper) == on_loan(sentences[at].before, helper)
 

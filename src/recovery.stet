@@ -3,7 +3,7 @@
 import ./events { Event }
 import ./powers { Power, taken_by }
 import ./sentence { Sentence }
-import ./tale { Tale }
+import ./tale { Tale, is_whole_tale }
 import ./troubles { Trouble }
 
 spec fn strikes(event: Event, trouble: Trouble) -> Bool {
@@ -53,8 +53,7 @@ proof fn one_sentence(sentence: Sentence, power: Power, trouble: Trouble) {
 }
 
 proof fn is_still_faced(sentences: [Sentence], trouble: Trouble, from: Int, to: Int) {
-  require lasts(sentences, trouble, from, to)
-  require every i in 1..sentences.size { sentences[i].before == sentences[i - 1].after() }
+  require is_whole_tale(sentences) and lasts(sentences, trouble, from, to)
 
   claim sentences[to].before.faces(trouble)
 

@@ -48,6 +48,12 @@ spec fn leads(sentences: [Sentence], from: World, to: World) -> Bool {
     and every i in 1..sentences.size { sentences[i].before == sentences[i - 1].after() }
 }
 
+// They lead all the way from the mill to her wearing the crown, as those of any Tale do.
+pub spec fn is_whole_tale(sentences: [Sentence]) -> Bool {
+  keeper = sentences.first()?.before.keeper else return false
+  leads(sentences, World.beginning(keeper), World.ending(keeper))
+}
+
 // The sentences that the reader sees, in order. Each one can happen in the world that it starts in,
 // as Sentence claims.
 pub fn Tale.sentences(self) -> List<Sentence> {

@@ -4,7 +4,7 @@
 import ./events { Event, Milestone }
 import ./helpers { Person }
 import ./sentence { Sentence }
-import ./tale { Tale }
+import ./tale { Tale, is_whole_tale }
 import ./troubles { Trifle, Trouble }
 import ./world { World }
 
@@ -123,8 +123,7 @@ proof fn one_sentence(sentence: Sentence, thread: Thread) {
 }
 
 proof fn count_matches_world(sentences: [Sentence], at: Int, thread: Thread) {
-  require 0 <= at < sentences.size and tracked(sentences[0].before, thread) == 0
-  require every i in 1..sentences.size { sentences[i].before == sentences[i - 1].after() }
+  require is_whole_tale(sentences) and 0 <= at < sentences.size
 
   claim running(sentences[..at], thread) == tracked(sentences[at].before, thread)
 
