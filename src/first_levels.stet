@@ -3,11 +3,13 @@
 import ./address { Part }
 import ./events { Event, Milestone, Step }
 import ./gestures { Manner }
-import ./luck
+import ./luck { Lot }
+import ./mishaps
 import ./places { Keeper, Route, defenses }
 import ./sentence { Sentence, whole_tale }
 import ./troubles { Trial, Trouble }
-import ./unfold
+import ./unfold { choose_setback }
+import ./world { World }
 
 spec fn strikes(event: Event, trouble: Trouble) -> Bool {
   event is :step(:meet(met)) | :beat(:meet(met), _) and met == trouble
@@ -198,19 +200,32 @@ proof fn a_setback_is_due(
   }
 
   if sentence.event is :beat(told, _) and luck.deal(sentence.address, plot.cut) is some(lot) {
-    unfold.a_snag_goes_by_its_position(
-      told,
-      manner_at(act, chapter, step, beat),
-      sentence.before,
-      lot,
-    )
-    unfold.a_mishap_goes_by_its_position(
-      told,
-      manner_at(act, chapter, step, beat),
-      sentence.before,
-      lot,
-    )
+    doing = manner_at(act, chapter, step, beat)
+    a_snag_goes_by_its_position(told, doing, sentence.before, lot)
+    a_mishap_goes_by_its_position(told, doing, sentence.before, lot)
   }
+}
+
+// With no errand in hand, no setback is ruled out.
+proof fn a_snag_goes_by_its_position(step: Step, doing: Manner, world: World, lot: Lot) {
+  require world.is_settled() and step is :meet(:trial(_)) | :reach(_)
+
+  claim if lot is :snag(dice) {
+    choose_setback(lot, step, doing, world) is some(:snag(snag))
+      and snag.hinders == doing
+      and Int(snag) % 5 == dice.turn(5)
+  }
+}
+
+proof fn a_mishap_goes_by_its_position(step: Step, doing: Manner, world: World, lot: Lot) {
+  require world.is_settled() and step is :meet(:trial(_)) | :reach(_)
+
+  claim if lot is :mishap(dice) and choose_setback(lot, step, doing, world) is some(trouble) {
+    trouble is :mishap(mishap) and mishap.place == world.place and Int(mishap) % 4 == dice.turn(4)
+  }
+
+  own = mishaps.at(world.place)
+  prove every mishap in own { step != :meet(mishap) and world.has_room_for(mishap) }
 }
 
 proof fn is_due_once(plot: Plot, trouble: Trouble, a: [Part], b: [Part]) {

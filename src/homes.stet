@@ -1,7 +1,7 @@
-// The promise that a place's own mishaps and helper turn up only there. It goes by the tables of
-// homes, and not by `belongs_at` or `is_found_at`. Nothing here runs.
+// The promise that people, and a place's own mishaps and helper, turn up only at home. It goes by
+// the tables of homes, and not by `belongs_at` or `is_found_at`. Nothing here runs.
 import ./events { Event }
-import ./helpers { Creature, Helper }
+import ./helpers { Creature, Helper, Person }
 import ./mishaps { Mishap }
 import ./sentence { Sentence }
 import ./troubles { Trouble }
@@ -44,4 +44,19 @@ pub proof fn a_creature_with_a_home_stays_there(sentence: Sentence, creature: Cr
   require turns_up(sentence.event, creature)
 
   claim if creature.home is some(home) { sentence.before.place == home }
+}
+
+pub proof fn people_lend_only_at_home(sentence: Sentence, person: Person) {
+  claim match sentence.event {
+    :borrow(helper)
+      | :step(:take_loan(helper) | :give_back(helper))
+      | :beat(:take_loan(helper) | :give_back(helper), _) =>
+        helper != :person(person) or sentence.before.place == person.home
+
+    // These sum up a loan and its return.
+    :chapter(trial, _) => trial.helper != person or sentence.before.place == person.home
+    :overcome(trouble) =>
+      trouble.remedy() != :tool_of(:person(person)) or sentence.before.place == person.home
+    else => true
+  }
 }

@@ -2,7 +2,6 @@
 // sentences begin and end. The counting doesn't ask the World or `can_happen`, so it would catch an
 // event that forgot one of its needs. Nothing here runs.
 import ./events { Event, Milestone }
-import ./helpers { Person }
 import ./sentence { Sentence }
 import ./tale { Tale, is_whole_tale }
 import ./troubles { Trifle, Trouble }
@@ -88,21 +87,6 @@ pub proof fn every_thread_is_tied_up(tale: Tale, thread: Thread) {
 
   count_matches_world(sentences, sentences.size - 1, thread)
   one_sentence(sentences[sentences.size - 1], thread)
-}
-
-pub proof fn people_lend_only_at_home(sentence: Sentence, person: Person) {
-  claim match sentence.event {
-    :borrow(helper)
-      | :step(:take_loan(helper) | :give_back(helper))
-      | :beat(:take_loan(helper) | :give_back(helper), _) =>
-        helper != :person(person) or sentence.before.place == person.home
-
-    // These sum up a loan and its return.
-    :chapter(trial, _) => trial.helper != person or sentence.before.place == person.home
-    :overcome(trouble) =>
-      trouble.remedy() != :tool_of(:person(person)) or sentence.before.place == person.home
-    else => true
-  }
 }
 
 spec fn tracked(world: World, thread: Thread) -> Int {

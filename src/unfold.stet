@@ -106,7 +106,7 @@ fn possible_hitches(step: Step) -> List<Trouble> {
 }
 
 // What holds up one beat of a step, if anything does.
-fn choose_setback(lot: Lot, step: Step, doing: Manner, world: World) -> Trouble? {
+pub fn choose_setback(lot: Lot, step: Step, doing: Manner, world: World) -> Trouble? {
   claim if result is some(trouble) { world.has_room_for(trouble) }
 
   (setbacks, dice) = match lot {
@@ -116,28 +116,6 @@ fn choose_setback(lot: Lot, step: Step, doing: Manner, world: World) -> Trouble?
   }
 
   choose_trouble(setbacks.filter(setback => step != :meet(setback)), world, dice)
-}
-
-// With no errand in hand, none is ruled out.
-pub proof fn a_snag_goes_by_its_position(step: Step, doing: Manner, world: World, lot: Lot) {
-  require world.is_settled() and step is :meet(:trial(_)) | :reach(_)
-
-  claim if lot is :snag(dice) {
-    choose_setback(lot, step, doing, world) is some(:snag(snag))
-      and snag.hinders == doing
-      and Int(snag) % 5 == dice.turn(5)
-  }
-}
-
-pub proof fn a_mishap_goes_by_its_position(step: Step, doing: Manner, world: World, lot: Lot) {
-  require world.is_settled() and step is :meet(:trial(_)) | :reach(_)
-
-  claim if lot is :mishap(dice) and choose_setback(lot, step, doing, world) is some(trouble) {
-    trouble is :mishap(mishap) and mishap.place == world.place and Int(mishap) % 4 == dice.turn(4)
-  }
-
-  own = mishaps.at(world.place)
-  prove every mishap in own { step != :meet(mishap) and world.has_room_for(mishap) }
 }
 
 // Returns none if the world has room for none of them.
