@@ -200,8 +200,8 @@ Other details, such as how much she has in her hands, aren't checked at all.
   they hold together. src/errand.stet finds the errands.
 - src/tale.stet and src/shape.stet keep what's open, and src/shape_rules.stet states the rules on
   opening and folding.
-- src/borrowing.stet states the rule on loans, src/recovery.stet the rule on lost powers, and
-  src/threads.stet the rules on troubles, trifles and the crown. src/homes.stet has the rule on
+- src/recovery.stet states the rule on lost powers, and
+  src/threads.stet the rules on loans, troubles, trifles and the crown. src/homes.stet has the rule on
   what stays in one place, and src/first_levels.stet the rule on the first five levels.
 - src/words/ has the story's English. src/session.stet answers the reader, and
   src/session_model.tests has the model that it's tested against.

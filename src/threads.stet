@@ -1,14 +1,16 @@
-// The promise that the plot has no loose ends, put as a reader would check it: by counting what the
-// sentences begin and end. The counting doesn't ask the World or `can_happen`, so it would catch an
-// event that forgot one of its needs. Nothing here runs.
+// The promise that every loan is back in time and the plot has no loose ends, put as a reader would
+// check it: by counting what the sentences begin and end. The counting doesn't ask the World or
+// `can_happen`, so it would catch a slip there, such as an event that forgot one of its needs.
+// Nothing here runs.
 import ./events { Event, Milestone }
+import ./helpers { Helper }
 import ./sentence { Sentence }
 import ./tale { Tale, is_whole_tale }
 import ./troubles { Trifle, Trouble }
 import ./world { World }
 
 // Something that runs through the tale for a while: she faces it, holds it or carries it.
-pub type Thread = trouble(Trouble) | trifle(Trifle) | crown
+pub type Thread = trouble(Trouble) | loan(Helper) | trifle(Trifle) | crown
 
 spec fn reaches(event: Event, milestone: Milestone) -> Bool {
   event is :chapter(_, reached) | :step(:reach(reached)) | :beat(:reach(reached), :third)
@@ -19,6 +21,10 @@ spec fn begins(event: Event, thread: Thread) -> Bool {
   match thread {
     :trouble(trouble) => event == :step(:meet(trouble))
       or event == :beat(:meet(trouble), if trouble.is_sudden() { :first } else { :third })
+    :loan(helper) => event is :borrow(owner)
+        | :step(:take_loan(owner))
+        | :beat(:take_loan(owner), :third)
+      and owner == helper
     :trifle(trifle) => event == :step(:find(trifle)) or event == :beat(:find(trifle), :third)
     :crown => event is :win_crown(_) or reaches(event, :take_crown)
   }
@@ -30,24 +36,34 @@ spec fn ends(event: Event, thread: Thread) -> Bool {
         | :step(:remedy(cured))
         | :beat(:remedy(cured), :third)
       and cured == trouble
+    :loan(helper) =>
+      event is :step(:give_back(owner)) | :beat(:give_back(owner), :third) and owner == helper
     :trifle(trifle) =>
       event is :step(:part_with(gone, _)) | :beat(:part_with(gone, _), :third) and gone == trifle
     :crown => event is :bring_crown_home(_) or reaches(event, :be_crowned)
   }
 }
 
-// She is curing the trouble, using or parting with the trifle, or being crowned.
+// She is curing the trouble, using or giving up the tool or the trifle, or being crowned.
 spec fn relies_on(event: Event, thread: Thread) -> Bool {
   if ends(event, thread) { return true }
 
   :step(step) | :beat(step, _) = event else return false
   match step {
     :remedy(trouble) => thread == :trouble(trouble)
+      or (thread is :loan(helper) and trouble.remedy() == :tool_of(helper))
       or (thread is :trifle(trifle) and trouble.remedy() == :trifle(trifle))
+    :give_back(helper) => thread == :loan(helper)
     :part_with(trifle, _) => thread == :trifle(trifle)
     :reach(:be_crowned) => thread == :crown
     else => false
   }
+}
+
+// She is asking for the helper's tool, or the event sums up a whole loan of it.
+spec fn asks_for_loan(event: Event, helper: Helper) -> Bool {
+  if event is :overcome(trouble) { return trouble.remedy() == :tool_of(helper) }
+  event is :beat(:take_loan(owner), _) and owner == helper
 }
 
 // It's about to begin, or she is moving on with her quest, which only the crown may outlast.
@@ -58,7 +74,9 @@ spec fn rules_out(event: Event, thread: Thread) -> Bool {
     :step(step) | :beat(step, _) => step is :reach(_)
   }
 
-  begins(event, thread) or (moves_on and thread != :crown)
+  begins(event, thread)
+    or (thread is :loan(helper) and asks_for_loan(event, helper))
+    or (moves_on and thread != :crown)
 }
 
 spec fn running(sentences: [Sentence], thread: Thread) -> Int {
@@ -92,6 +110,7 @@ pub proof fn every_thread_is_tied_up(tale: Tale, thread: Thread) {
 spec fn tracked(world: World, thread: Thread) -> Int {
   is_running = match thread {
     :trouble(trouble) => world.faces(trouble)
+    :loan(helper) => world.holds(:tool_of(helper))
     :trifle(trifle) => world.holds(:trifle(trifle))
     :crown => world.crown == :carried
   }
