@@ -43,18 +43,13 @@ pub fn kept(sentences: [Sentence], errands: [Errand]) -> List<Bool> {
   claim result.size == sentences.size
   claim every at, text in sentences.map(tell) { result[at] or sentences.map(tell)[..at].has(text) }
 
-  // Before each of these, a listener knows just what `facts` says, so nothing is left unexplained.
+  // Before each of these, a listener knows just what `facts` says. So nothing is left unexplained,
+  // and each event has what it needs, as Sentence claims.
   claim every at, sentence in sentences {
     if result[at] { heard_world(sentences, result, at) == sentence.before }
   }
 
-  // With only these, each has what it needs, and she ends up crowned and owing nothing.
-  claim every at, sentence in sentences {
-    if result[at] {
-      sentence.event.can_happen(heard_world(sentences, result, at))
-    }
-  }
-
+  // With only these, she still ends up crowned and owing nothing.
   claim heard_world(sentences, result, sentences.size) == World.ending(sentences[0].before.keeper)
 
   // A turning point goes only along with the whole of an errand that it's in.

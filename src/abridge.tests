@@ -41,20 +41,24 @@ fn holds_together(told: [Sentence]) -> Bool {
   var world = World.beginning(keeper)
   for sentence in told {
     if world != sentence.before or not sentence.event.can_happen(world) { return false }
-    if sentence.event is :step(:meet(:hitch(hitch, owner))) | :beat(:meet(:hitch(hitch, owner)), _)
-        and world.holds(:tool_of(owner)) != (hitch.delays == :returning) {
-      return false
-    }
-
     world = sentence.event.after(world)
   }
 
   world == World.ending(keeper)
 }
 
+// A hitch's words have her holding the tool if it delays a return, and not if it delays a loan. Its
+// event doesn't ask for that, so no claim covers it.
+fn hitch_suits_what_she_holds(sentence: Sentence) -> Bool {
+  :step(step) | :beat(step, _) = sentence.event else return true
+  :meet(:hitch(hitch, owner)) = step else return true
+  sentence.before.holds(:tool_of(owner)) == (hitch.delays == :returning)
+}
+
 fn expect_sense(tale: Tale) {
   told = chosen(tale)
   expect holds_together(told)
+  expect told.all(hitch_suits_what_she_holds)
   read_through(told)
 }
 
