@@ -9,8 +9,13 @@ pub fn Dice.new(count: u64) -> Dice { Dice { count } }
 
 pub fn Dice.for_part(self, part: Part) -> Dice { Dice { count: @count *% 3 +% u64(part.number) } }
 
-// For an event that's told again, which moves on through the choices instead of circling a few.
-pub fn Dice.again(self) -> Dice { Dice { count: @count +% 13 } }
+// This is a prime that's larger than any list of choices, so an event that's told again and again
+// goes through them all instead of circling a few. `resumptions` in words/telling.stet relies on
+// its value too.
+pub const retelling_stride = 13
+
+// For an event that's told again.
+pub fn Dice.again(self) -> Dice { Dice { count: @count +% retelling_stride } }
 
 // For a second choice, which would otherwise always go with the same first one. Neighbors still
 // take the choices in turn, but skip one now and then.

@@ -78,8 +78,9 @@ pub spec fn inside(passage: [Part], addresses: [[Part]]) -> [[Part]] {
 
 // Opens the passage, and any folded ones around it.
 pub fn Shape.opened(self, address: [Part]) -> Shape {
-  [part, ..] = address else return @with_part(:first, @part(:first))
-  @with_part(part, @part(part).opened(address[1..]))
+  if address is [part, ..] { return @with_part(part, @part(part).opened(address[1..])) }
+
+  if self is :folded { unfolded(:folded, :folded, :folded) } else { self }
 }
 
 // Folds the passage, with all that's inside it.

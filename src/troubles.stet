@@ -132,6 +132,9 @@ pub table chore_remedy(person: Person) -> Remedy {
   :goldsmith   => :trifle(:pin)
 }
 
+// The tale is meant to go down to the finding of a button, so that's listed four times in seven.
+// Neighbors take these in turn, so the buttons are spaced out, and seven is no multiple of three,
+// as `Dice.turn` asks.
 const wishes: List<Trifle> = [:button, :bead, :button, :hazelnut, :button, :ribbon, :button]
 
 // What a helper might ask in return for a loan.

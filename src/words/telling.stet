@@ -1,5 +1,5 @@
 // Puts a sentence into words.
-import ../dice { Dice }
+import ../dice { Dice, retelling_stride }
 import ../events { Step }
 import ../sentence { Sentence }
 import ./loans
@@ -13,10 +13,13 @@ import ./wording { Wording }
 
 const heroine = "the miller's daughter"
 
-// These pick up an event again after something has come before it. Each retelling gets a different
-// one from the last, so that no part reads the same as its whole. It moves on by three, so it
-// still differs if either of them gives way to the next.
+// These pick up an event again after something has come before it.
 const resumptions = ["then", "a moment later", "after that,", "at last", "presently"]
+
+// Each retelling needs a different opener from the last, or a part would read the same as its
+// whole. `Dice.again` adds the stride, which with five openers moves on by three. So the two still
+// differ if either gives way to the next.
+expect retelling_stride % resumptions.size == 3 and resumptions.size == 5
 
 // These bring in a setback.
 const interruptions = ["just then", "as luck would have it,", "at that moment", "of all things,"]
