@@ -54,9 +54,10 @@ README.md explains words such as *errand*, *snag* and *mishap*.
 - After five `more`s, at least two mishaps have struck in each place where she stops, and at least
   220 of the 243 sentences differ, leaving aside their openers. At seven levels, at least 1,000
   differ with each of seeds 1, 2 and 17.
-- Below five levels, about one setback in three is a mishap. A setback can come back after it's
-  cured, but never while its remedy is wanted or in use. If every one that would suit is ruled out,
-  the sentence opens with gestures, and a loan costs nothing.
+- Deeper than five levels, about one setback in three is a mishap. A setback can come back after
+  it's cured, but never while its remedy is wanted or in use. If every one that would suit is ruled
+  out, the sentence opens with gestures, and a loan costs nothing.
+- No setback belongs to just one moment in the plot.
 - People stay where they live. A small creature with no place of its own turns up anywhere, and a
   creature lends the same tool many times.
 - Each trifle that she finds is a new one. She holds any number of things, and never has to put one

@@ -1,5 +1,8 @@
 // A careful reader, who knows of her only what the English has said so far. It never looks at the
 // World or at the tables of words, so it catches words that the tracked facts don't bear out.
+//
+// It knows only the phrases below, so add any new way to say that she climbs, speaks or looks. It
+// doesn't check the rest of the sentence in which she loses a power.
 import ../address { Part }
 import ../helpers { Creature }
 import ../powers { Power }
